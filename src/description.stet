@@ -1,0 +1,151 @@
+// Reads a description such as "dry feather grass, a damp hollow, then 30 m of tall reeds".
+import ./steppe { Density, Ground, Growth, Metres, Moisture, Patch, Plant, Stature, max_metres }
+
+pub type Mistake =
+  | empty
+  | unknown_word(Text)
+  | bad_length(Text)
+  | clash(Text)
+  | unfinished
+  | growth_on_salt
+  | too_long
+
+pub fn Mistake.message(self) -> Text {
+  match self {
+    :empty => "describe some land, as in \"feather grass, a damp hollow, tall dry reeds\""
+    :unknown_word(word) => "\"{word}\" isn't a word for land. --help lists the words"
+    :bad_length(word) => "\"{word}\" isn't a whole number of metres from 1 to {max_metres}"
+    :clash(word) => "\"{word}\" clashes with an earlier word. Put a comma between two patches"
+    :unfinished => "the last patch needs feather grass, wormwood, reeds, a hollow or a salt flat"
+    :growth_on_salt => "nothing grows on a salt flat. Put a comma between two patches"
+    :too_long => "a WAV file can't hold a race of more than {max_metres} m"
+  }
+}
+
+table Extent | percent: Int {
+  narrow     | 50
+  wide       | 200
+}
+
+type Meaning =
+  | plant(Plant)
+  | grass
+  | hollow
+  | salt
+  | stature(Stature)
+  | density(Density)
+  | moisture(Moisture)
+  | extent(Extent)
+  | separator
+  | filler
+
+fn meaning_of(word: Str) -> Meaning? {
+  match word {
+    "feather" | "feathergrass" | "feather-grass" => :plant(:feather_grass)
+    "wormwood" => :plant(:wormwood)
+    "reed" | "reeds" | "reedbed" | "reedbeds" => :plant(:reeds)
+    "sedge" => :plant(:sedge)
+    "grass" | "grasses" => :grass
+    "hollow" | "hollows" => :hollow
+    "salt" => :salt
+    "short" | "low" => :stature(:short)
+    "tall" | "high" => :stature(:tall)
+    "thin" | "sparse" => :density(:thin)
+    "thick" | "dense" => :density(:thick)
+    "damp" | "wet" | "green" => :moisture(:damp)
+    "dry" | "parched" => :moisture(:dry)
+    "narrow" | "small" => :extent(:narrow)
+    "wide" | "long" => :extent(:wide)
+    "," | "and" | "then" | "with" => :separator
+    "a" | "an" | "the" | "of" | "in" | "some" | "more" | "patch" | "stretch" => :filler
+    "bed" | "beds" | "flat" | "flats" | "m" | "metre" | "metres" | "meter" | "meters" => :filler
+    else => none
+  }
+}
+
+// What has been said of one patch so far.
+data Phrase {
+  plant: Plant? = none,
+  says_grass: Bool = false,
+  is_hollow: Bool = false,
+  is_salt: Bool = false,
+  stature: Stature? = none,
+  density: Density? = none,
+  moisture: Moisture? = none,
+  extent: Extent? = none,
+  metres: Metres? = none,
+}
+
+fn set_once<T: Equal + Copy>(edit slot: T?, value: T, word: Str) {
+  from value
+
+  if slot is some(earlier) and earlier != value { fail Mistake.clash(word) }
+  slot = value
+}
+
+fn Phrase.names_ground(self) -> Bool { @plant is not none or @says_grass or @is_hollow or @is_salt }
+
+fn Phrase.ground(self) -> Ground {
+  if @is_salt {
+    names_growth = @plant is not none or @says_grass or @is_hollow
+    if names_growth or @stature is not none or @density is not none { fail Mistake.growth_on_salt }
+    return :salt
+  }
+
+  :grown(Growth {
+    plant: @plant else if @says_grass { :feather_grass } else { :sedge },
+    stature: @stature else :usual,
+    density: @density else :usual,
+    moisture: @moisture else if @is_hollow { :damp } else { :usual },
+  })
+}
+
+fn Phrase.patch(self) -> Patch {
+  usual_metres = if @is_salt or @is_hollow { 6 } else { 24 }
+  percent = @extent?.percent else 100
+  Patch { metres: @metres else (usual_metres * percent / 100), ground: @ground() }
+}
+
+// Reads "30" or "30m".
+fn parse_metres(word: Str) -> Metres {
+  number = word.trim_suffix("m").to_int() else fail Mistake.bad_length(word)
+  Metres.of(number) else fail Mistake.bad_length(word)
+}
+
+pub fn parse(description: Str) -> List<Patch> {
+  claim if succeeds {
+    result.size > 0 and steppe.total_metres(result) <= max_metres
+  }
+
+  // The last comma ends the last patch.
+  spaced = "{description},".lower_ascii().replace(";", ",").replace(",", " , ")
+  var patches = List<Patch>(), phrase = Phrase {}
+  for spelling in spaced.words() {
+    word = spelling.trim_suffix(".")
+    if word.bytes.any(byte => byte.is_digit()) {
+      set_once(edit phrase.metres, parse_metres(word), word)
+      continue
+    }
+
+    match meaning_of(word) else fail Mistake.unknown_word(spelling) {
+      :plant(plant) => set_once(edit phrase.plant, plant, word)
+      :grass => phrase.says_grass = true
+      :hollow => phrase.is_hollow = true
+      :salt => phrase.is_salt = true
+      :stature(stature) => set_once(edit phrase.stature, stature, word)
+      :density(density) => set_once(edit phrase.density, density, word)
+      :moisture(moisture) => set_once(edit phrase.moisture, moisture, word)
+      :extent(extent) => set_once(edit phrase.extent, extent, word)
+      // "tall, dry reeds" is one patch, because "tall" names no ground.
+      :separator => if phrase.names_ground() {
+        patches.push(replace(edit phrase, Phrase {}).patch())
+      }
+      :filler => {}
+    }
+  }
+
+  if phrase != Phrase {} { fail Mistake.unfinished }
+  if patches.is_empty() { fail Mistake.empty }
+  if steppe.total_metres(patches) > max_metres { fail Mistake.too_long }
+  patches
+}

@@ -1,0 +1,43 @@
+fn understood(description: Str) -> Text {
+  parse(description).map(patch => patch.label()).join(", ")
+}
+
+test "the spec's own words are a description" {
+  expect understood("feather grass, wormwood, reed beds and salt flats")
+    == "24 m of feather grass, 24 m of wormwood, 24 m of reeds, 6 m of salt flat"
+}
+
+test "adjectives and lengths go with their own patch" {
+  expect understood("Tall, dry reeds; then 9m of thin grass.")
+    == "24 m of tall dry reeds, 9 m of thin feather grass"
+  expect understood("a wide salt flat, narrow wormwood") == "12 m of salt flat, 12 m of wormwood"
+}
+
+test "a hollow is damp sedge unless it's said not to be" {
+  expect understood("a hollow") == "6 m of damp sedge"
+  expect understood("a dry hollow of reeds") == "6 m of dry reeds"
+}
+
+test "mistakes are refused" {
+  expect parse(each("", " , and then")) fails :empty
+  expect parse("tall cactus") fails :unknown_word("cactus")
+  expect parse("reeds wormwood") fails :clash("wormwood")
+  expect parse("tall short reeds") fails :clash("short")
+  expect parse("reeds, tall") fails :unfinished
+  expect parse(each("tall salt", "salt reeds")) fails :growth_on_salt
+}
+
+test "a length is whole metres, and the race has to fit in a WAV file" {
+  length = each("0", "-5", "2.5", "3km", "80001", "99999999999999999999")
+  expect parse("{length} m of reeds") fails :bad_length(_)
+  expect understood("80000 m of reeds") == "80000 m of reeds"
+  expect parse("80000 m of reeds, 1 m of salt") fails :too_long
+}
+
+test "a patch's label reads back as that patch" (patch: Patch) {
+  expect parse(patch.label()) == [patch]
+}
+
+test "any text is read or refused" (text: Text) {
+  _ = parse(text) catch _ { return }
+}

@@ -1,0 +1,53 @@
+// What a stretch of steppe is made of, before any stalk is planted.
+
+// A WAV file holds a little over six hours, and the slowest gust runs this far in a little under.
+pub const max_metres = 80_000
+
+pub type Metres = Int where 1 <= it <= max_metres
+
+// `height` is in centimetres, and `cover` is the percentage of spots that have a stalk.
+pub table Plant | label: Str      | height: Int | cover: Int {
+  feather_grass | "feather grass" | 60          | 45
+  wormwood      | "wormwood"      | 36          | 24
+  reeds         | "reeds"         | 260         | 20
+  sedge         | "sedge"         | 50          | 35
+}
+
+pub table Stature | percent: Int {
+  short           | 65
+  usual           | 100
+  tall            | 145
+}
+
+pub table Density | percent: Int {
+  thin            | 40
+  usual           | 100
+  thick           | 170
+}
+
+// `dryness` runs from 0 for a sodden stalk to 100 for tinder.
+pub table Moisture | dryness: Int {
+  damp             | 15
+  usual            | 62
+  dry              | 90
+}
+
+pub data Growth {
+  plant: Plant,
+  stature: Stature = :usual,
+  density: Density = :usual,
+  moisture: Moisture = :usual,
+}
+
+pub type Ground = salt | grown(Growth)
+pub data Patch { metres: Metres, ground: Ground }
+
+pub fn total_metres(patches: [Patch]) -> Int { patches.sum(patch => Int(patch.metres)) }
+
+// Describes the patch in words that can be read back, as in "30 m of tall dry reeds".
+pub fn Patch.label(self) -> Text {
+  :grown(growth) = @ground else return "{@metres} m of salt flat"
+  qualities = [growth.stature.name, growth.density.name, growth.moisture.name]
+  adjectives = qualities.filter(name => name != "usual").map(name => "{name} ").join("")
+  "{@metres} m of {adjectives}{growth.plant.label}"
+}
