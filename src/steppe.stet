@@ -5,13 +5,16 @@ pub const max_metres = 80_000
 
 pub type Metres = Int where 1 <= it <= max_metres
 
-// `height` is in centimetres, and `cover` is the percentage of spots that have a stalk.
-pub table Plant | label: Str      | height: Int | cover: Int {
-  feather_grass | "feather grass" | 60          | 45
-  wormwood      | "wormwood"      | 36          | 24
-  reeds         | "reeds"         | 260         | 20
-  sedge         | "sedge"         | 50          | 35
+// `height` is in centimetres, and `cover` is the percentage of spots that have a stalk. The speeds
+// are in centimetres a second.
+pub table Plant | label: Str      | height: Int | cover: Int | wind_speed: Int | fire_speed: Int {
+  feather_grass | "feather grass" | 60          | 45         | 500             | 470
+  wormwood      | "wormwood"      | 36          | 24         | 520             | 450
+  reeds         | "reeds"         | 260         | 20         | 400             | 410
+  sedge         | "sedge"         | 50          | 35         | 500             | 440
 }
+
+pub const wind_speed_on_salt = 750
 
 pub table Stature | percent: Int {
   short           | 65
@@ -25,11 +28,12 @@ pub table Density | percent: Int {
   thick           | 170
 }
 
-// `dryness` runs from 0 for a sodden stalk to 100 for tinder.
-pub table Moisture | dryness: Int {
-  damp             | 15
-  usual            | 62
-  dry              | 90
+// `dryness` runs from 0 for a sodden stalk to 100 for tinder. `fire_percent` scales the fire's
+// speed.
+pub table Moisture | dryness: Int | fire_percent: Int {
+  damp             | 15           | 32
+  usual            | 62           | 100
+  dry              | 90           | 122
 }
 
 pub data Growth {

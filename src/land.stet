@@ -1,0 +1,106 @@
+// Plants the patches, stalk by stalk. The land is a row of spots, each with one stalk or none.
+// Everything that the seed decides about a race is decided here.
+import random
+import ./steppe { Growth, Patch, Plant }
+
+// Time is counted in frames of sound, so that the race and its recording share one clock.
+pub const frames_per_second = 48_000
+pub const frames_per_ms = 48
+pub const spots_per_metre = 50
+
+const finish_stand_metres = 6
+
+// The frames that it takes to cross a spot.
+pub type Pace = Int where 1 <= it <= frames_per_second
+pub type Centimetres = Int where 10 <= it <= 1000
+pub type Percent = Int where 0 <= it <= 100
+
+// Chee grass can't be asked for. It grows only at the finish, so that its voice means the end.
+pub type Species = wild(Plant) | chee
+
+pub data Stalk {
+  species: Species,
+  height: Centimetres,
+  dryness: Percent,
+  girth: Percent,  // A stouter stalk pops louder.
+  fuse: Percent,   // How late it pops after it has caught.
+}
+
+pub data Spot {
+  wind_pace: Pace,
+  fire_pace: Pace?,  // This is none on salt, which doesn't burn.
+  stalk: Stalk? = none,
+}
+
+// The finish line is the spot at `finish`. From there on stands the chee grass.
+pub data Land { spots: List<Spot>, finish: Size } where finish < spots.size
+
+fn pace_at(centimetres_per_second: Int) -> Pace {
+  frames_per_second * 100 / spots_per_metre / centimetres_per_second
+}
+
+fn bare_spot(growth: Growth) -> Spot {
+  Spot {
+    wind_pace: pace_at(growth.plant.wind_speed),
+    fire_pace: pace_at(growth.plant.fire_speed * growth.moisture.fire_percent / 100),
+  }
+}
+
+fn usual_height(growth: Growth) -> Int { growth.plant.height * growth.stature.percent / 100 }
+
+// `lushness` is the percentage of the usual height that the stalk's tussock reaches.
+fn wild_stalk(growth: Growth, lushness: Int, edit rng: random.Rng) -> Stalk {
+  Stalk {
+    species: :wild(growth.plant),
+    height: usual_height(growth) * (lushness + rng.between(-18, 18)) / 100,
+    dryness: growth.moisture.dryness + rng.between(-10, 10),
+    // Most stalks are slight and a few are stout, which is what makes a crackle uneven.
+    girth: 8 + rng.between(0, 92) * rng.between(0, 100) * rng.between(0, 100) / 10_000,
+    fuse: rng.between(0, 100),
+  }
+}
+
+fn plant_wild(edit spots: List<Spot>, growth: Growth, count: Int, edit rng: random.Rng) {
+  cover = growth.plant.cover * growth.density.percent / 100
+  var lushness = 100
+  for _ in 0..count {
+    lushness = (lushness + rng.between(-2, 2)).clamp(78, 122)
+    var spot = bare_spot(growth)
+    if rng.below(100) < cover { spot.stalk = wild_stalk(growth, lushness, edit rng) }
+    spots.push(spot)
+  }
+}
+
+// The chee grass steps down in height, so whoever runs through it plays a rising major chord.
+fn finish_stand() -> List<Spot> {
+  heights: [Centimetres; 6] = [240, 192, 160, 120, 120, 120]
+  List.filled_by(finish_stand_metres * spots_per_metre, at => {
+    height = heights[at / spots_per_metre]
+    stalk = Stalk { species: :chee, height, dryness: 90, girth: 70, fuse: at * at % 31 }
+    Spot {
+      wind_pace: pace_at(450),
+      fire_pace: pace_at(450),
+      stalk: if at % 5 == 0 { stalk } else { none },
+    }
+  })
+}
+
+pub fn plant(patches: [Patch], seed: Int) -> Land {
+  var spots = List<Spot>()
+  for index, patch in patches {
+    // Each patch draws its own numbers, so rewording one leaves the others as they were.
+    var rng = random.stream(seed, index)
+    count = patch.metres * spots_per_metre
+    match patch.ground {
+      :salt => spots.grow_by(count, Spot {
+        wind_pace: pace_at(steppe.wind_speed_on_salt),
+        fire_pace: none,
+      })
+      :grown(growth) => plant_wild(edit spots, growth, count, edit rng)
+    }
+  }
+
+  finish = spots.size
+  spots.append(finish_stand())
+  Land { spots, finish }
+}

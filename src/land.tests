@@ -1,0 +1,45 @@
+import ./description
+
+fn planted(words: Str, seed: Int = 1) -> Land { plant(description.parse(words), seed) }
+
+fn stalks_of(words: Str) -> List<Stalk> {
+  land = planted(words)
+  land.spots[..land.finish].filter_map(spot => spot.stalk)
+}
+
+fn mean_height(words: Str) -> Int {
+  stalks = stalks_of(words)
+  stalks.sum(stalk => Int(stalk.height)) / stalks.size
+}
+
+test "any growth can be planted, and the finish is where the description ends" (
+  growth: Growth,
+  seed: Int,
+) {
+  land = plant([Patch { metres: 5, ground: :grown(growth) }], seed)
+  expect land.finish == 5 * spots_per_metre
+  expect land.spots[land.finish].stalk?.species == :chee
+}
+
+test "nothing grows or burns on salt" {
+  land = planted("salt")
+  expect land.spots[..land.finish].all(spot => spot.stalk is none and spot.fire_pace is none)
+}
+
+test "the adjectives shape the stalks" {
+  expect mean_height("short reeds") < mean_height("reeds") < mean_height("tall reeds")
+  expect stalks_of("thin sedge").size < stalks_of("sedge").size < stalks_of("thick sedge").size
+  expect stalks_of("damp reeds").all(stalk => stalk.dryness <= 25)
+  expect stalks_of("dry reeds").all(stalk => stalk.dryness >= 80)
+}
+
+test "the seed decides the stalks" {
+  expect planted("reeds", 7) == planted("reeds", 7)
+  expect planted("reeds", 7) != planted("reeds", 8)
+}
+
+test "rewording one patch leaves the next as it was" {
+  second_patch = 24 * spots_per_metre
+  expect planted("salt 24 m, reeds").spots[second_patch..]
+    == planted("wormwood, reeds").spots[second_patch..]
+}
