@@ -76,9 +76,7 @@ data Phrase {
   metres: Metres? = none,
 }
 
-fn set_once<T: Equal + Copy>(edit slot: T?, value: T, word: Str) {
-  from value
-
+fn set_once<T: Equal + Plain>(edit slot: T?, value: T, word: Str) {
   if slot is some(earlier) and earlier != value { fail Mistake.clash(word) }
   slot = value
 }

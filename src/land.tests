@@ -1,6 +1,4 @@
-import ./description
-
-fn planted(words: Str, seed: Int = 1) -> Land { plant(description.parse(words), seed) }
+import ./fixtures { planted }
 
 fn stalks_of(words: Str) -> List<Stalk> {
   land = planted(words)
