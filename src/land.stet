@@ -10,8 +10,14 @@ pub const spots_per_metre = 50
 
 const finish_stand_metres = 6
 
+// Flames pile up where the fuel ends, so this many stalks at the edge of a salt flat throw embers.
+const embers_at_an_edge = 3
+
 // The frames that it takes to cross a spot.
 pub type Pace = Int where 1 <= it <= frames_per_second
+
+// How many spots ahead an ember lands.
+pub type Leap = Int where it >= 1
 pub type Centimetres = Int where 10 <= it <= 1000
 pub type Percent = Int where 0 <= it <= 100
 
@@ -24,11 +30,13 @@ pub data Stalk {
   dryness: Percent,
   girth: Percent,  // A stouter stalk pops louder.
   fuse: Percent,   // How late it pops after it has caught.
+  ember: Leap? = none,
 }
 
 pub data Spot {
   wind_pace: Pace,
   fire_pace: Pace?,  // This is none on salt, which doesn't burn.
+  catches_embers: Bool = false,
   stalk: Stalk? = none,
 }
 
@@ -43,13 +51,20 @@ fn bare_spot(growth: Growth) -> Spot {
   Spot {
     wind_pace: pace_at(growth.plant.wind_speed),
     fire_pace: pace_at(growth.plant.fire_speed * growth.moisture.fire_percent / 100),
+    catches_embers: growth.moisture != :damp,
   }
 }
 
 fn usual_height(growth: Growth) -> Int { growth.plant.height * growth.stature.percent / 100 }
 
+fn draw_leap(growth: Growth, edit rng: random.Rng) -> Leap {
+  reach = growth.plant.sparks().reach * growth.stature.percent / 100 * spots_per_metre / 100
+  rng.between(reach * 2 / 5, reach)
+}
+
 // `lushness` is the percentage of the usual height that the stalk's tussock reaches.
 fn wild_stalk(growth: Growth, lushness: Int, edit rng: random.Rng) -> Stalk {
+  throws_ember = growth.moisture != :damp and rng.below(10_000) < growth.plant.sparks().chance
   Stalk {
     species: :wild(growth.plant),
     height: usual_height(growth) * (lushness + rng.between(-18, 18)) / 100,
@@ -57,6 +72,7 @@ fn wild_stalk(growth: Growth, lushness: Int, edit rng: random.Rng) -> Stalk {
     // Most stalks are slight and a few are stout, which is what makes a crackle uneven.
     girth: 8 + rng.between(0, 92) * rng.between(0, 100) * rng.between(0, 100) / 10_000,
     fuse: rng.between(0, 100),
+    ember: if throws_ember { draw_leap(growth, edit rng) } else { none },
   }
 }
 
@@ -71,6 +87,17 @@ fn plant_wild(edit spots: List<Spot>, growth: Growth, count: Int, edit rng: rand
   }
 }
 
+fn spark_at_edge(edit spots: [Spot], growth: Growth, edit rng: random.Rng) {
+  if growth.moisture is :damp { return }
+  var left = embers_at_an_edge
+  for at in reverse 0..spots.size {
+    edit stalk = spots[at].stalk else continue
+    stalk.ember = draw_leap(growth, edit rng)
+    left -= 1
+    if left == 0 { return }
+  }
+}
+
 // The chee grass steps down in height, so whoever runs through it plays a rising major chord.
 fn finish_stand() -> List<Spot> {
   heights: [Centimetres; 6] = [240, 192, 160, 120, 120, 120]
@@ -80,6 +107,7 @@ fn finish_stand() -> List<Spot> {
     Spot {
       wind_pace: pace_at(450),
       fire_pace: pace_at(450),
+      catches_embers: true,
       stalk: if at % 5 == 0 { stalk } else { none },
     }
   })
@@ -88,7 +116,7 @@ fn finish_stand() -> List<Spot> {
 pub fn plant(patches: [Patch], seed: Int) -> Land {
   var spots = List<Spot>()
   for index, patch in patches {
-    // Each patch draws its own numbers, so rewording one leaves the others as they were.
+    // Each patch draws its own numbers, so rewording one doesn't reshuffle the others.
     var rng = random.stream(seed, index)
     count = patch.metres * spots_per_metre
     match patch.ground {
@@ -96,7 +124,13 @@ pub fn plant(patches: [Patch], seed: Int) -> Land {
         wind_pace: pace_at(steppe.wind_speed_on_salt),
         fire_pace: none,
       })
-      :grown(growth) => plant_wild(edit spots, growth, count, edit rng)
+      :grown(growth) => {
+        start = spots.size
+        plant_wild(edit spots, growth, count, edit rng)
+        if patches.get(index + 1)?.ground == :salt {
+          spark_at_edge(edit spots[start..], growth, edit rng)
+        }
+      }
     }
   }
 

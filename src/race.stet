@@ -1,6 +1,10 @@
 // Runs the race: works out the frame at which the gust and the fire reach each spot.
 import ./land { Land }
 
+// An ember flies at 20 m a second, and smoulders for a moment before the grass catches.
+const ember_pace = land.frames_per_second / (20 * land.spots_per_metre)
+const smoulder_frames = 100 * land.frames_per_ms
+
 pub type Runner = wind | fire
 
 // `wind` and `fire` have an item for each spot, which is none if the fire never gets there. The
@@ -8,6 +12,8 @@ pub type Runner = wind | fire
 pub type Race {
   pub readonly wind: List<Int>,
   pub readonly fire: List<Int?>,
+  // For each spot that an ember reached before the flames, the spot that the ember came from.
+  pub readonly embers: Map<Int, Int>,
   pub readonly finish: Size,
   pub readonly winner: Runner,
   pub readonly won_at: Int,
@@ -36,27 +42,53 @@ fn blow(course: Land) -> List<Int> {
   arrivals
 }
 
-// Fire only moves to the right, so one pass finds when each spot first catches.
-fn burn(course: Land, lit_at: Int) -> List<Int?> {
-  var catches = List<Int?>(), flames_arrive: Int? = lit_at
-  for spot in course.spots {
-    if spot.fire_pace is some(pace) and flames_arrive is some(now) {
-      catches.push(now)
-      flames_arrive = now + pace
-    } else {
+data Ember { thrown_from: Int, catches_at: Int }
+data Blaze { catches: List<Int?>, embers: Map<Int, Int> }
+
+// Flames and embers only move to the right, so one pass finds when each spot first catches.
+fn burn(course: Land, lit_at: Int) -> Blaze {
+  var catches = List<Int?>(), embers = Map<Int, Int>()
+  var flames_arrive: Int? = lit_at, first_to_land = Map<Int, Ember>()
+  for at, spot in course.spots {
+    if first_to_land.swap_remove(at) is some(ember) and spot.catches_embers {
+      if is_before(ember.catches_at, flames_arrive) {
+        flames_arrive = ember.catches_at
+        embers[at] = ember.thrown_from
+      }
+    }
+
+    (some(now), some(pace)) = (flames_arrive, spot.fire_pace) else {
       catches.push(none)
       flames_arrive = none
+      continue
+    }
+
+    catches.push(now)
+    flames_arrive = now + pace
+    if spot.stalk?.ember is some(leap) and at < course.finish {
+      // The tall chee grass stops an ember that would fly past the line.
+      distance = min(leap, course.finish - at)
+      thrown = Ember { thrown_from: at, catches_at: now + distance * ember_pace + smoulder_frames }
+      if is_before(thrown.catches_at, first_to_land.get(at + distance)?.catches_at) {
+        first_to_land[at + distance] = thrown
+      }
     }
   }
 
-  catches
+  Blaze { catches, embers }
+}
+
+// A time of none means never.
+fn is_before(time: Int, other: Int?) -> Bool {
+  if other is some(then) { time < then } else { true }
 }
 
 // The gust sets off at frame 0, and the fire is lit in the same place `head_start` frames later.
 pub fn run(course: Land, head_start: Int) -> Race {
   finish = course.finish
   wind = blow(course)
-  var fire = burn(course, head_start), winner = Runner.wind, won_at = wind[finish]
+  blaze = burn(course, head_start)
+  var fire = blaze.catches, winner = Runner.wind, won_at = wind[finish]
   if fire[finish] is some(time) and time <= won_at { (winner, won_at) = (:fire, time) }
 
   // Once the race is won, nothing new catches, unless it's the chee grass that the fire has won.
@@ -67,14 +99,35 @@ pub fn run(course: Land, head_start: Int) -> Race {
     }
   }
 
-  Race { wind, fire, finish, winner, won_at }
+  Race { wind, fire, embers: blaze.embers, finish, winner, won_at }
 }
 
-// Returns who got as far as each spot first, up to and including the finish line.
-pub fn Race.leaders(self) -> List<Runner> {
-  List.filled_by(@finish + 1, at => if @fire[at] is some(time) and time <= @wind[at] {
-    :fire
-  } else {
-    :wind
-  })
+// A stretch of the race with one leader, who was the first to get as far as each spot from `first`
+// to `last`. It took the lead at the spot `seized`, which an ember can put beyond `first`.
+pub data Lead { runner: Runner, first: Int, last: Int, seized: Int, since: Int }
+
+// Returns the leads in order, from the start to the finish line.
+pub fn Race.leads(self) -> List<Lead> {
+  // This goes from right to left, keeping the first time that the fire got this far or farther.
+  var leads = List<Lead>(), fire_time: Int? = none, fire_spot = 0
+  for at in reverse 0..=@finish {
+    if @fire[at] is some(time) and is_before(time, fire_time) {
+      (fire_time, fire_spot) = (time, at)
+    }
+
+    var lead = if fire_time is some(time) and time <= @wind[at] {
+      Lead { runner: :fire, first: at, last: at, seized: fire_spot, since: time }
+    } else {
+      Lead { runner: :wind, first: at, last: at, seized: at, since: @wind[at] }
+    }
+
+    if leads.last() is some(next) and next.runner == lead.runner {
+      lead.last = next.last
+      _ = leads.pop()
+    }
+
+    leads.push(lead)
+  }
+
+  leads.reversed()
 }

@@ -16,6 +16,17 @@ pub table Plant | label: Str      | height: Int | cover: Int | wind_speed: Int |
 
 pub const wind_speed_on_salt = 750
 
+// `chance` is how many stalks in 10,000 throw an ember, and `reach` is the farthest that one flies,
+// in centimetres, from a stalk of the usual height.
+pub data Sparks { chance: Int, reach: Int }
+
+pub table Plant.sparks(self) -> Sparks {
+  :feather_grass => Sparks { chance: 10, reach: 600 }
+  :wormwood      => Sparks { chance: 70, reach: 800 }  // It's full of oil.
+  :reeds         => Sparks { chance: 50, reach: 1200 }
+  :sedge         => Sparks { chance: 10, reach: 400 }
+}
+
 pub table Stature | percent: Int {
   short           | 65
   usual           | 100
