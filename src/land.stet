@@ -41,7 +41,8 @@ pub data Spot {
 }
 
 // The finish line is the spot at `finish`. From there on stands the chee grass.
-pub data Land { spots: List<Spot>, finish: Size } where finish < spots.size
+pub data Land { spots: List<Spot>, finish: Size }
+  where finish < spots.size and spots[finish].stalk is not none
 
 fn pace_at(centimetres_per_second: Int) -> Pace {
   frames_per_second * 100 / spots_per_metre / centimetres_per_second

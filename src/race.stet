@@ -10,25 +10,25 @@ pub type Runner = wind | fire
 // `wind` and `fire` have an item for each spot, which is none if the fire never gets there. The
 // gust's times go on past the finish even if it loses, since they're only heard while it leads.
 pub type Race {
+  pub readonly course: Land,
   pub readonly wind: List<Int>,
   pub readonly fire: List<Int?>,
   // For each spot that an ember reached before the flames, the spot that the ember came from.
   pub readonly embers: Map<Int, Int>,
-  pub readonly finish: Size,
   pub readonly winner: Runner,
   pub readonly won_at: Int,
 }
-  claim @wind.size == @fire.size and @finish < @wind.size
+  claim @wind.size == @course.spots.size and @fire.size == @course.spots.size
   // The gust only moves forward.
   claim every near in 0..@wind.size {
     every far in near + 1..@wind.size { @wind[near] < @wind[far] }
   }
   // The winner is the first to the line, and a dead heat goes to the fire.
   claim if @winner is :fire {
-    @fire[@finish] == some(@won_at) and @won_at <= @wind[@finish]
+    @fire[@course.finish] == some(@won_at) and @won_at <= @wind[@course.finish]
   } else {
-    @won_at == @wind[@finish] and every at, caught in @fire {
-      if caught is some(time) { at < @finish and time <= @won_at }
+    @won_at == @wind[@course.finish] and every at, caught in @fire {
+      if caught is some(time) { at < @course.finish and time <= @won_at }
     }
   }
 
@@ -84,7 +84,7 @@ fn is_before(time: Int, other: Int?) -> Bool {
 }
 
 // The gust sets off at frame 0, and the fire is lit in the same place `head_start` frames later.
-pub fn run(course: Land, head_start: Int) -> Race {
+pub fn run(take course: Land, head_start: Int) -> Race {
   finish = course.finish
   wind = blow(course)
   blaze = burn(course, head_start)
@@ -99,7 +99,7 @@ pub fn run(course: Land, head_start: Int) -> Race {
     }
   }
 
-  Race { wind, fire, embers: blaze.embers, finish, winner, won_at }
+  Race { course, wind, fire, embers: blaze.embers, winner, won_at }
 }
 
 // A stretch of the race with one leader, who was the first to get as far as each spot from `first`
@@ -110,7 +110,7 @@ pub data Lead { runner: Runner, first: Int, last: Int, seized: Int, since: Int }
 pub fn Race.leads(self) -> List<Lead> {
   // This goes from right to left, keeping the first time that the fire got this far or farther.
   var leads = List<Lead>(), fire_time: Int? = none, fire_spot = 0
-  for at in reverse 0..=@finish {
+  for at in reverse 0..=@course.finish {
     if @fire[at] is some(time) and is_before(time, fire_time) {
       (fire_time, fire_spot) = (time, at)
     }

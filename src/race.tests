@@ -82,7 +82,7 @@ test "the leads run from the start to the line, and the last is the winner's" (
     expect leads[at].since >= leads[at - 1].since
   }
 
-  expect leads.last()?.last == race.finish and leads.last()?.runner == race.winner
+  expect leads.last()?.last == race.course.finish and leads.last()?.runner == race.winner
 }
 
 test "a longer head start never costs the gust the race" (
