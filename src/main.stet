@@ -1,7 +1,13 @@
 import cli
 import io
 import system
+import ./commentary
 import ./description
+import ./land
+import ./race
+
+// A longer head start than this outlasts any race that a WAV file can hold.
+type HeadStart = Duration where 0s <= it <= 7h, "must be from 0s to 7h"
 
 // Stages a race between a gust and a grass fire.
 //
@@ -9,9 +15,13 @@ import ./description
 //   ground:  feather grass, wormwood, reeds, sedge, hollow, salt flat
 //   growth:  short or tall, thin or thick, damp or dry
 //   length:  narrow, wide, or metres, as in "30 m of"
-data Options { land: List<Text> }
+data Options {
+  words: List<Text>,
+  head_start: HeadStart = 1s,  // how long the gust runs before the fire is lit
+  seed: Int = 1,               // decides where each stalk stands, and which ones throw embers
+}
 
-Options is cli.Cli { land as "LAND" }
+Options is cli.Cli { words as "LAND" }
 
 // Prints the message on standard error, with any control characters escaped, and returns the code.
 fn report_error(exit_code: u8, message: Str) -> u8 {
@@ -20,10 +30,14 @@ fn report_error(exit_code: u8, message: Str) -> u8 {
 
 fn main() -> u8 {
   options = cli.read<Options>("firewind") catch e { return cli.report(e) }
-  patches = description.parse(options.land.join(" ")) catch mistake {
+  patches = description.parse(options.words.join(" ")) catch mistake {
     return report_error(2, mistake.message())
   }
 
-  for patch in patches { Console.print(patch.label()) }
+  staged = race.run(land.plant(patches, options.seed), options.head_start.ms() * land.frames_per_ms)
+  io.write_stdout(commentary.tell(patches, staged)) catch e {
+    return report_error(1, "the result was lost: {e}")
+  }
+
   0
 }

@@ -3,10 +3,11 @@ import server/scenarios { CommandResult, run_command }
 
 fn with_tool(scene: fn()) { scenarios.run(main, autostart: false, scene) }
 
-test "the land is read back" with scenarios {
+test "the head start can decide the race" with scenarios {
   with_tool(() => {
-    expect run_command("tall reeds, salt")
-      == CommandResult { stdout: "24 m of tall reeds\n6 m of salt flat\n" }
+    expect run_command("3 m of dry sedge --head-start 0s").stdout.contains("The fire wins")
+    expect run_command("3 m of dry sedge --head-start 0.5s").stdout.contains("The wind wins")
+    expect run_command("sedge --head-start={each("-1s", "8h", "soon")}").exit_code == 2
   })
 }
 
