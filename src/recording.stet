@@ -1,0 +1,74 @@
+// Sets the level of a mix, and writes it as a 16-bit stereo WAV file.
+import ./land { frames_per_second }
+
+// The loudest sample is 1 dB below full scale, which leaves room for a player to resample it.
+const ceiling = 29_200
+
+const bytes_per_frame = 4
+const frames_per_piece = 16_384
+
+pub data Frame { left: i32 = 0, right: i32 = 0 }
+
+pub type Recording { pub readonly frames: List<Frame> }
+  claim every frame in @frames { loudness(frame) <= ceiling }
+
+fn loudness(frame: Frame) -> Int { max(Int(frame.left).abs(), Int(frame.right).abs()) }
+
+fn peak_of(mix: [Frame]) -> Int {
+  claim every frame in mix { loudness(frame) <= result }
+  claim result == 1 or any frame in mix { loudness(frame) == result }
+
+  var peak = 1
+  for frame in mix { peak = max(peak, loudness(frame)) }
+  peak
+}
+
+// Turns the whole mix up or down until its loudest sample is at the ceiling.
+pub fn master(take mix: List<Frame>) -> Recording {
+  // Every sample is scaled by the same factor, so no peak is flattened and silence stays silent.
+  claim result.frames.size == (old mix).size
+  claim every at, frame in old mix {
+    result.frames[at].left == frame.left * ceiling / peak_of(old mix)
+      and result.frames[at].right == frame.right * ceiling / peak_of(old mix)
+  }
+
+  peak = peak_of(mix)
+  for edit frame in mix {
+    frame.left = i32(Int(frame.left) * ceiling / peak)
+    frame.right = i32(Int(frame.right) * ceiling / peak)
+  }
+
+  Recording { frames: mix }
+}
+
+// The limit on a course's length keeps the sizes within a u32.
+fn wav_header(frame_count: Size) -> List<u8> {
+  data_size = frame_count * bytes_per_frame
+  var header = copy "RIFF".bytes
+  header.put_le32(u32(36 + data_size))
+  header.extend("WAVEfmt ")
+  header.put_le32(16)  // the size of the format's fields
+  header.put_le16(1)   // plain PCM
+  header.put_le16(2)   // channels
+  header.put_le32(frames_per_second)
+  header.put_le32(frames_per_second * bytes_per_frame)
+  header.put_le16(bytes_per_frame)
+  header.put_le16(16)  // bits per sample
+  header.extend("data")
+  header.put_le32(u32(data_size))
+  header
+}
+
+// Passes the file to `add` in pieces, so that a long race isn't held in memory twice.
+pub fn Recording.write_wav<E>(self, add: fn([u8]) fails E) {
+  add(wav_header(@frames.size))
+  for piece in @frames.chunks(frames_per_piece) {
+    var bytes = List<u8>()
+    for frame in piece {
+      bytes.put_le16(u16.wrap(i16(frame.left)))
+      bytes.put_le16(u16.wrap(i16(frame.right)))
+    }
+
+    add(bytes)
+  }
+}

@@ -1,0 +1,33 @@
+import codec
+import ./steppe { Plant }
+
+fn wav_of(mix: [Frame]) -> List<u8> {
+  var file = List<u8>()
+  master(copy mix).write_wav(piece => file.extend(piece))
+  file
+}
+
+test "a small file, byte for byte" {
+  file = wav_of([Frame { left: 2, right: -1 }, Frame {}])
+  expect codec.hex(file)
+    == "524946462c00000057415645666d74201000000001000200"
+      + "80bb000000ee0200040010006461746108000000"
+      + "1072f8c600000000"
+}
+
+test "no frame is lost between pieces" {
+  file = wav_of(List.filled(frames_per_piece + 1, Frame { left: 1, right: 1 }))
+  expect file.size == 44 + (frames_per_piece + 1) * 4
+  expect file.le32(40) == u32(file.size - 44)
+}
+
+test "any sound is brought to the ceiling, and silence stays silent" (mix: List<Frame>) {
+  loudest = master(mix).frames.map(frame => loudness(frame)).max() else 0
+  expect loudest == if mix.all(frame => frame == Frame {}) { 0 } else { ceiling }
+}
+
+test "the longest and slowest race fits in a WAV file" {
+  slowest = Plant.all.map(plant => plant.wind_speed).min() else panic("there are plants")
+  seconds = steppe.max_metres * 100 / slowest + 10
+  expect wav_header(seconds * frames_per_second).size == 44
+}
