@@ -1,5 +1,5 @@
 // These tests run the real main on a simulated machine.
-import server/scenarios { CommandResult, run_command }
+import server/scenarios { CommandResult, read_file_bytes, run_command }
 
 fn with_tool(scene: fn()) { scenarios.run(main, autostart: false, scene) }
 
@@ -7,7 +7,30 @@ test "the head start can decide the race" with scenarios {
   with_tool(() => {
     expect run_command("3 m of dry sedge --head-start 0s").stdout.contains("The fire wins")
     expect run_command("3 m of dry sedge --head-start 0.5s").stdout.contains("The wind wins")
+  })
+}
+
+test "a head start that makes no sense is refused" with scenarios {
+  with_tool(() => {
     expect run_command("sedge --head-start={each("-1s", "8h", "soon")}").exit_code == 2
+    expect read_file_bytes("race.wav") is none
+  })
+}
+
+test "the same land and seed give the same race, and another seed gives another" with scenarios {
+  with_tool(() => {
+    expect run_command("2 m of reeds") == run_command("2 m of reeds --seed 1 -o again.wav")
+    expect run_command("2 m of reeds --seed 2 -o other.wav").exit_code == 0
+    expect read_file_bytes("race.wav") is some(file) and file.starts_with("RIFF")
+    expect read_file_bytes("race.wav") == read_file_bytes("again.wav")
+    expect read_file_bytes("race.wav") != read_file_bytes("other.wav")
+  })
+}
+
+test "no result is printed for a race that couldn't be saved" with scenarios {
+  with_tool(() => {
+    outcome = run_command("1 m of reeds -o missing/race.wav")
+    expect outcome.exit_code == 1 and outcome.stdout == "" and outcome.stderr.contains("missing")
   })
 }
 

@@ -4,6 +4,7 @@ set -eu
 
 "$PROGRAM" "tall reeds, salt" > report
 grep -q "24 m of tall reeds" report
+[ "$(head -c 4 race.wav)" = RIFF ]
 
 code=0
 "$PROGRAM" cactus 2> error || code=$?

@@ -1,0 +1,29 @@
+import ./fixtures { ms, planted }
+
+fn played(staged: Race) -> List<Frame> { play(staged, score.write(staged)) }
+
+// Returns the share of the sound's power that's in the right ear.
+fn rightness(frames: [Frame]) -> F64 {
+  var left = 0.0, right = 0.0
+  for frame in frames {
+    left += F64(frame.left).powi(2)
+    right += F64(frame.right).powi(2)
+  }
+
+  right / (left + right)
+}
+
+test "the race runs from the left ear to the right" {
+  staged = race.run(planted("10 m of thin sedge"), ms(100))
+  frames = played(staged)
+  shares = frames[..staged.won_at].chunks(ms(400)).map(piece => rightness(piece))
+  expect shares[0] < 0.1 and shares.is_sorted()
+  expect rightness(frames[staged.won_at + ms(500)..]) > 0.999
+}
+
+test "a salt flat is silent, even under a winning gust" {
+  staged = race.run(planted("1 m of hollow, 15 m of salt"), ms(50))
+  frames = played(staged)
+  expect frames[ms(1000)..staged.won_at].all(frame => frame == Frame {})
+  expect frames[staged.won_at..][..ms(10)].any(frame => frame != Frame {})
+}
