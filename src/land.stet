@@ -71,7 +71,7 @@ fn wild_stalk(growth: Growth, lushness: Int, edit rng: random.Rng) -> Stalk {
     height: usual_height(growth) * (lushness + rng.between(-18, 18)) / 100,
     dryness: growth.moisture.dryness + rng.between(-10, 10),
     // Most stalks are slight and a few are stout, which is what makes a crackle uneven.
-    girth: 8 + rng.between(0, 92) * rng.between(0, 100) * rng.between(0, 100) / 10_000,
+    girth: 14 + rng.between(0, 86) * rng.between(0, 100) * rng.between(0, 100) / 10_000,
     fuse: rng.between(0, 100),
     ember: if throws_ember { draw_leap(growth, edit rng) } else { none },
   }
@@ -104,12 +104,12 @@ fn finish_stand() -> List<Spot> {
   heights: [Centimetres; 6] = [240, 192, 160, 120, 120, 120]
   List.filled_by(finish_stand_metres * spots_per_metre, at => {
     height = heights[at / spots_per_metre]
-    stalk = Stalk { species: :chee, height, dryness: 90, girth: 70, fuse: at * at % 31 }
+    stalk = Stalk { species: :chee, height, dryness: 90, girth: 90, fuse: at * at % 31 }
     Spot {
       wind_pace: pace_at(450),
       fire_pace: pace_at(450),
       catches_embers: true,
-      stalk: if at % 5 == 0 { stalk } else { none },
+      stalk: if at % 10 == 0 { stalk } else { none },
     }
   })
 }

@@ -14,11 +14,11 @@ const release_frames = 144.0
 // whips about. `ring` is how many cycles a pop takes to fall to about a third. `hiss` and `pop` are
 // levels.
 table Voice   | overtone: F64 | sharpness: F64 | flutter: F64 | hiss: F64 | ring: F64 | pop: F64 {
-  silk        | 3.0           | 2.5            | 0.1          | 0.020     | 2.0       | 0.8  // with fine ticks
-  scratch     | 1.0           | 4.0            | 0.9          | 0.030     | 6.0       | 0.9  // with hard snaps
-  husky_flute | 4.0           | 7.0            | 0.5          | 0.028     | 5.0       | 0.7  // with hollow knocks
-  hush        | 2.0           | 1.5            | 0.2          | 0.022     | 1.5       | 0.8  // with dull spits
-  organ       | 2.0           | 40.0           | 0.0          | 0.045     | 7.0       | 0.6  // with a drum roll
+  silk        | 3.0           | 2.5            | 0.1          | 0.013     | 2.0       | 0.8  // with fine ticks
+  scratch     | 1.0           | 4.0            | 0.9          | 0.018     | 6.0       | 0.9  // with hard snaps
+  husky_flute | 4.0           | 7.0            | 0.5          | 0.019     | 5.0       | 0.7  // with hollow knocks
+  hush        | 2.0           | 1.5            | 0.2          | 0.015     | 3.0       | 1.2  // with dull spits
+  organ       | 2.0           | 40.0           | 0.0          | 0.055     | 7.0       | 0.6  // with a drum roll
 }
 
 table voice_of(species: Species) -> Voice {
