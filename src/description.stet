@@ -32,6 +32,7 @@ type Meaning =
   | grass
   | hollow
   | salt
+  | bands
   | stature(Stature)
   | density(Density)
   | moisture(Moisture)
@@ -48,6 +49,7 @@ fn meaning_of(word: Str) -> Meaning? {
     "grass" | "grasses" => :grass
     "hollow" | "hollows" => :hollow
     "salt" => :salt
+    "bands" | "banded" => :bands
     "short" | "low" => :stature(:short)
     "tall" | "high" => :stature(:tall)
     "thin" | "sparse" => :density(:thin)
@@ -69,6 +71,7 @@ data Phrase {
   says_grass: Bool = false,
   is_hollow: Bool = false,
   is_salt: Bool = false,
+  is_banded: Bool = false,
   stature: Stature? = none,
   density: Density? = none,
   moisture: Moisture? = none,
@@ -85,7 +88,7 @@ fn Phrase.names_ground(self) -> Bool { @plant is not none or @says_grass or @is_
 
 fn Phrase.ground(self) -> Ground {
   if @is_salt {
-    names_growth = @plant is not none or @says_grass or @is_hollow
+    names_growth = @plant is not none or @says_grass or @is_hollow or @is_banded
     if names_growth or @stature is not none or @density is not none { fail Mistake.growth_on_salt }
     return :salt
   }
@@ -95,6 +98,7 @@ fn Phrase.ground(self) -> Ground {
     stature: @stature else :usual,
     density: @density else :usual,
     moisture: @moisture else if @is_hollow { :damp } else { :usual },
+    is_banded: @is_banded,
   })
 }
 
@@ -130,6 +134,7 @@ pub fn parse(description: Str) -> List<Patch> {
       :grass => phrase.says_grass = true
       :hollow => phrase.is_hollow = true
       :salt => phrase.is_salt = true
+      :bands => phrase.is_banded = true
       :stature(stature) => set_once(edit phrase.stature, stature, word)
       :density(density) => set_once(edit phrase.density, density, word)
       :moisture(moisture) => set_once(edit phrase.moisture, moisture, word)

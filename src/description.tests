@@ -18,13 +18,18 @@ test "a hollow is damp sedge unless it's said not to be" {
   expect understood("a dry hollow of reeds") == "6 m of dry reeds"
 }
 
+test "bands can be asked for before or after the plant" {
+  expect understood(each("reeds in bands", "bands of reeds", "banded reeds"))
+    == "24 m of reeds in bands"
+}
+
 test "mistakes are refused" {
   expect parse(each("", " , and then")) fails :empty
   expect parse("tall cactus") fails :unknown_word("cactus")
   expect parse("reeds wormwood") fails :clash("wormwood")
   expect parse("tall short reeds") fails :clash("short")
   expect parse("reeds, tall") fails :unfinished
-  expect parse(each("tall salt", "salt reeds")) fails :growth_on_salt
+  expect parse(each("tall salt", "salt reeds", "salt in bands")) fails :growth_on_salt
 }
 
 test "a length is whole metres, and the race has to fit in a WAV file" {

@@ -88,6 +88,37 @@ fn plant_wild(edit spots: List<Spot>, growth: Growth, count: Int, edit rng: rand
   }
 }
 
+// A stride of the gallop is three hoofbeats and a rest, and the third is the lowest and loudest.
+// Each is a band of stalks, `width` spots wide, that begins `offset` spots into the stride.
+const spots_per_stride = 120
+
+table Hoofbeat | offset: Int | width: Int | height_percent: Int | girth: Percent {
+  hind         | 0           | 3          | 90                  | 60
+  diagonal     | 30          | 3          | 72                  | 60
+  leading      | 60          | 5          | 135                 | 85
+}
+
+// The turf between the bands carries the fire in silence. Bands throw no embers of their own, since
+// a second fire would break the step.
+fn plant_bands(edit spots: List<Spot>, growth: Growth, count: Int, edit rng: random.Rng) {
+  for at in 0..count {
+    var spot = bare_spot(growth)
+    for beat in Hoofbeat.all {
+      width = beat.width * growth.density.percent / 100
+      if not (beat.offset <= at % spots_per_stride < beat.offset + width) { continue }
+      spot.stalk = Stalk {
+        species: :wild(growth.plant),
+        height: usual_height(growth) * (beat.height_percent + rng.between(-6, 6)) / 100,
+        dryness: growth.moisture.dryness,
+        girth: beat.girth,
+        fuse: rng.between(0, 3),
+      }
+    }
+
+    spots.push(spot)
+  }
+}
+
 fn spark_at_edge(edit spots: [Spot], growth: Growth, edit rng: random.Rng) {
   if growth.moisture is :damp { return }
   var left = embers_at_an_edge
@@ -127,7 +158,12 @@ pub fn plant(patches: [Patch], seed: Int) -> Land {
       })
       :grown(growth) => {
         start = spots.size
-        plant_wild(edit spots, growth, count, edit rng)
+        if growth.is_banded {
+          plant_bands(edit spots, growth, count, edit rng)
+        } else {
+          plant_wild(edit spots, growth, count, edit rng)
+        }
+
         if patches.get(index + 1)?.ground == :salt {
           spark_at_edge(edit spots[start..], growth, edit rng)
         }

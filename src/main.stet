@@ -16,7 +16,7 @@ type HeadStart = Duration where 0s <= it <= 7h, "must be from 0s to 7h"
 //
 // LAND lists patches from left to right, as in "dry feather grass, a hollow, 30 m of tall reeds".
 //   ground:  feather grass, wormwood, reeds, sedge, hollow, salt flat
-//   growth:  short or tall, thin or thick, damp or dry
+//   growth:  short or tall, thin or thick, damp or dry, in bands
 //   length:  narrow, wide, or metres, as in "30 m of"
 data Options {
   words: List<Text>,

@@ -2,6 +2,8 @@ import ./fixtures { ms, planted }
 
 fn played(staged: Race) -> List<Frame> { play(staged, score.write(staged)) }
 
+fn power(frame: Frame) -> Int { Int(frame.left).pow(2) + Int(frame.right).pow(2) }
+
 // Returns the share of the sound's power that's in the right ear.
 fn rightness(frames: [Frame]) -> F64 {
   var left = 0.0, right = 0.0
@@ -26,4 +28,15 @@ test "a salt flat is silent, even under a winning gust" {
   frames = played(staged)
   expect frames[ms(1000)..staged.won_at].all(frame => frame == Frame {})
   expect frames[staged.won_at..][..ms(10)].any(frame => frame != Frame {})
+}
+
+test "a fire in bands gallops: three even beats, the last the loudest, and then a rest" {
+  plant = each("feather grass", "wormwood", "reeds", "sedge")
+  staged = race.run(planted("10 m of dry {plant} in bands"), 0)
+  beat = staged.fire[30] else panic("the fire gets to the second band")
+  powers = played(staged)[..16 * beat].chunks(beat).map(piece => piece.sum(frame => power(frame)))
+  for stride in powers.chunks(4) {
+    expect stride[2] > max(stride[0], stride[1])
+    expect stride[3] * 10 < min(stride[0], stride[1])
+  }
 }

@@ -52,6 +52,7 @@ pub data Growth {
   stature: Stature = :usual,
   density: Density = :usual,
   moisture: Moisture = :usual,
+  is_banded: Bool = false,
 }
 
 pub type Ground = salt | grown(Growth)
@@ -64,5 +65,6 @@ pub fn Patch.label(self) -> Text {
   :grown(growth) = @ground else return "{@metres} m of salt flat"
   qualities = [growth.stature.name, growth.density.name, growth.moisture.name]
   adjectives = qualities.filter(name => name != "usual").map(name => "{name} ").join("")
-  "{@metres} m of {adjectives}{growth.plant.label}"
+  bands = if growth.is_banded { " in bands" } else { "" }
+  "{@metres} m of {adjectives}{growth.plant.label}{bands}"
 }
