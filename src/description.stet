@@ -12,7 +12,7 @@ pub type Mistake =
 
 pub fn Mistake.message(self) -> Text {
   match self {
-    :empty => "describe some land, as in \"feather grass, a damp hollow, tall dry reeds\""
+    :empty => "describe some land, as in \"feather grass, a hollow, tall reeds\", or see --list"
     :unknown_word(word) => "\"{word}\" isn't a word for land. --help lists the words"
     :bad_length(word) => "\"{word}\" isn't a whole number of metres from 1 to {max_metres}"
     :clash(word) => "\"{word}\" clashes with an earlier word. Put a comma between two patches"

@@ -2,6 +2,7 @@ import cli
 import io
 import system
 import ./commentary
+import ./courses { Course }
 import ./description
 import ./land
 import ./mixer
@@ -20,12 +21,27 @@ type HeadStart = Duration where 0s <= it <= 7h, "must be from 0s to 7h"
 //   length:  narrow, wide, or metres, as in "30 m of"
 data Options {
   words: List<Text>,
-  out: cli.File?,              // where to save the sound (default: race.wav)
-  head_start: HeadStart = 1s,  // how long the gust runs before the fire is lit
-  seed: Int = 1,               // decides where each stalk stands, and which ones throw embers
+  course: Course?,  // race on a ready-made course in place of LAND
+  list: Bool,       // list the ready-made courses
+  // how long the gust runs before the fire is lit (default: 1s, or the course's)
+  head_start: HeadStart?,
+  seed: Int = 1,   // decides where each stalk stands, and which ones throw embers
+  out: cli.File?,  // where to save the sound (default: race.wav)
+} where course is none or words.is_empty(), "give LAND or --course, but not both"
+
+Options is cli.Cli {
+  words as "LAND", course as "-c --course", out as "-o --out FILE"
 }
 
-Options is cli.Cli { words as "LAND", out as "-o --out FILE" }
+// Saves the race's sound, and returns its story.
+fn stage(options: Options) -> Text {
+  patches = description.parse(options.course?.words() else options.words.join(" "))
+  head_start = options.head_start else options.course?.head_start else 1s
+  staged = race.run(land.plant(patches, options.seed), head_start.ms() * land.frames_per_ms)
+  sound = recording.master(mixer.play(staged, score.write(staged)))
+  io.save_with(options.out?.path() else "race.wav", add => sound.write_wav(add))
+  commentary.tell(patches, staged)
+}
 
 // Prints the message on standard error, with any control characters escaped, and returns the code.
 fn report_error(exit_code: u8, message: Str) -> u8 {
@@ -34,17 +50,14 @@ fn report_error(exit_code: u8, message: Str) -> u8 {
 
 fn main() -> u8 {
   options = cli.read<Options>("firewind") catch e { return cli.report(e) }
-  patches = description.parse(options.words.join(" ")) catch mistake {
-    return report_error(2, mistake.message())
+  text = (if options.list { courses.catalog() } else { stage(options) }) catch e {
+    return match e {
+      description.Mistake(mistake) => report_error(2, mistake.message())
+      io.Error(reason) => report_error(1, "{reason}")
+    }
   }
 
-  staged = race.run(land.plant(patches, options.seed), options.head_start.ms() * land.frames_per_ms)
-  sound = recording.master(mixer.play(staged, score.write(staged)))
-  out: Path = options.out?.path() else "race.wav"
-  io.save_with(out, add => sound.write_wav(add)) catch e { return report_error(1, "{e}") }
-  io.write_stdout(commentary.tell(patches, staged)) catch e {
-    return report_error(1, "the result was lost: {e}")
-  }
+  io.write_stdout(text) catch e { return report_error(1, "the output was lost: {e}") }
 
   0
 }

@@ -44,3 +44,11 @@ test "an unknown word is named, and the help lists the known ones" with scenario
     expect run_command("--help").stdout.contains("wormwood")
   })
 }
+
+test "the courses can be listed, but not raced along with other land" with scenarios {
+  with_tool(() => {
+    expect run_command("--list").stdout.contains("gallop: ")
+    expect run_command(each("--course gallop reeds", "--course nowhere", "")).exit_code == 2
+    expect read_file_bytes("race.wav") is none
+  })
+}
