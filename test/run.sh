@@ -10,3 +10,15 @@ code=0
 "$PROGRAM" cactus 2> error || code=$?
 [ "$code" = 2 ]
 grep -q cactus error
+
+# A course is only its description and its head start.
+"$PROGRAM" --course lake -o course.wav > course
+"$PROGRAM" dry feather grass, 16 m of dry reeds, 14 m of salt flat, 12 m of wormwood \
+  --head-start 0.7s -o words.wav > words
+cmp course words
+cmp course.wav words.wav
+
+# A long race: 400 seconds, at 192,000 bytes a second.
+"$PROGRAM" "2000 m of feather grass" --head-start 1h > report
+grep -q "The wind wins at 400.0 s" report
+[ "$(wc -c < race.wav)" -gt 76800000 ]
