@@ -14,3 +14,18 @@
 4. With my eyes closed I can call the winner, and the printed result agrees.
 5. The same land and seed always give me the same race.
 6. The sound never clips.
+
+## Other rules
+- The leader is whoever got first to the farthest spot that either has reached. An ember counts
+  once it has lit the grass, and not while it flies.
+- The gust and the fire both start at the left edge. A fire that's lit on salt never takes.
+- Fire only moves to the right. It crosses salt only as an ember, and the last three stalks before
+  a salt flat always throw one, unless they're damp. Bands throw no others.
+- An ember that would fly past the finish lands on the line.
+- Once the race is won, nothing more catches behind the line. Stalks that are alight still pop.
+- The head start counts in whole milliseconds. It's at most 7 hours, which outlasts any race.
+- Words that name no ground join the next patch, so "tall, dry reeds" is one patch. An unknown word
+  is refused and not skipped, and so are two that clash, such as "tall short".
+- Every recording is brought to the same peak, so loudness can't be compared between files.
+- The file is 16-bit, at 48 kHz, and replaces any file of that name. A mistake in the command exits
+  with 2, and a failure to save exits with 1. Neither prints a result.

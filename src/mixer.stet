@@ -10,6 +10,10 @@ import ./voices
 // A voice's level of 1 in the mix. An i32 has room for 2,048 of those at once.
 const unit = 1_048_576.0
 
+// Each sound draws its own noise, so a stalk pops the same whether or not it hissed.
+const hiss_seed = 0
+const pop_seed = 1
+
 const closing_silence = frames_per_second / 4
 
 fn to_sample(level: F64) -> i32 { i32((level * unit).to_int() else panic("a voice is finite")) }
@@ -54,13 +58,14 @@ pub fn play(race: Race, parts: [Part]) -> List<Frame> {
   for at, part in parts {
     stalk = race.course.spots[at].stalk else continue
     position = if at < race.course.finish { F64(at) / F64(race.course.finish) } else { 1.0 }
-    var rng = random.stream(0, at)
     if part.hiss is some(Span { start, end }) {
+      var rng = random.stream(hiss_seed, at)
       sound = voices.hiss(stalk, gust_force(leads, start), end - start, edit rng)
       add_sound(edit frames[start..end], sound, position)
     }
 
     if part.burn is some(Span { start, end }) {
+      var rng = random.stream(pop_seed, at)
       add_sound(edit frames[start..end], voices.pop(stalk, end - start, edit rng), position)
     }
   }

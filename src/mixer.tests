@@ -40,3 +40,13 @@ test "a fire in bands gallops: three even beats, the last the loudest, and then 
     expect stride[3] * 10 < min(stride[0], stride[1])
   }
 }
+
+test "while the fire leads, the mix is the same as with no wind at all" {
+  staged = race.run(planted("5 m of dry reeds, 2 m of hollow"), ms(100))
+  [_, fire, wind] = staged.leads() else panic("the lead changes twice")
+  frames = played(staged)
+  windless = play(staged, score.write(staged).map(part => Part { burn: part.burn }))
+  expect frames[fire.since..wind.since] == windless[fire.since..wind.since]
+  expect frames[..fire.since] != windless[..fire.since]
+  expect frames[wind.since..][..ms(50)] != windless[wind.since..][..ms(50)]
+}

@@ -33,6 +33,11 @@ pub type Race {
   }
 
 fn blow(course: Land) -> List<Int> {
+  claim result.size == course.spots.size
+  claim every near in 0..result.size {
+    every far in near + 1..result.size { result[near] < result[far] }
+  }
+
   var arrivals = List<Int>(), now = 0
   for spot in course.spots {
     arrivals.push(now)
@@ -47,6 +52,8 @@ data Blaze { catches: List<Int?>, embers: Map<Int, Int> }
 
 // Flames and embers only move to the right, so one pass finds when each spot first catches.
 fn burn(course: Land, lit_at: Int) -> Blaze {
+  claim result.catches.size == course.spots.size
+
   var catches = List<Int?>(), embers = Map<Int, Int>()
   var flames_arrive: Int? = lit_at, first_to_land = Map<Int, Ember>()
   for at, spot in course.spots {
@@ -85,6 +92,11 @@ fn is_before(time: Int, other: Int?) -> Bool {
 
 // The gust sets off at frame 0, and the fire is lit in the same place `head_start` frames later.
 pub fn run(take course: Land, head_start: Int) -> Race {
+  // The type's claim alone would allow a gust that won because the fire's arrival was dropped.
+  claim (result.winner is :fire)
+    == (burn(result.course, head_start).catches[result.course.finish] is some(time)
+      and time <= result.wind[result.course.finish])
+
   finish = course.finish
   wind = blow(course)
   blaze = burn(course, head_start)
