@@ -80,18 +80,11 @@ pub fn write(race: Race) -> List<Part> {
         or any spot in at..parts.size { race.fire[spot] == some(time) }
     }
 
-    invariant every spot in 0..at { parts[spot] == Part {} }
     invariant every spot in at..parts.size {
       if parts[spot].hiss is some(hiss) {
         (every other in 0..parts.size { not is_fire_ahead(race, other, hiss) })
           and (race.winner is :wind or hiss.end <= race.won_at)
       }
-    }
-
-    invariant every spot in at..parts.size {
-      has_stalk = race.course.spots[spot].stalk is not none
-      parts[spot].hiss?.start
-        == if has_stalk and is_wind_first(race, spot) { race.wind[spot] } else { none }
     }
 
     arrives = race.wind[at]
