@@ -10,7 +10,9 @@ const frames_per_piece = 16_384
 pub data Frame { left: i32 = 0, right: i32 = 0 }
 
 pub type Recording { pub readonly frames: List<Frame> }
-  claim every frame in @frames { loudness(frame) <= ceiling }
+  claim every frame in @frames {
+    -ceiling <= frame.left <= ceiling and -ceiling <= frame.right <= ceiling
+  }
 
 fn loudness(frame: Frame) -> Int { max(Int(frame.left).abs(), Int(frame.right).abs()) }
 
