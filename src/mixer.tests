@@ -50,3 +50,41 @@ test "while the fire leads, the mix is the same as with no wind at all" {
   expect frames[..fire.since] != windless[..fire.since]
   expect frames[wind.since..][..ms(50)] != windless[wind.since..][..ms(50)]
 }
+
+fn decibels(frames: [Frame]) -> F64 {
+  var total = 0.0
+  for frame in frames { total += F64(power(frame)) }
+  10.0 * (total / F64(frames.size) / unit.powi(2)).log10()
+}
+
+// Returns how far along the course the sound seems to be, from 0 at the start to 1 at the line.
+fn heard_position(frames: [Frame]) -> F64 { rightness(frames).sqrt().asin() * 2.0 / pi }
+
+fn played_alone(staged: Race, at: Int, part: Part) -> List<Frame> {
+  var parts = List.filled(staged.course.spots.size, Part {})
+  parts[at] = part
+  play(staged, parts)
+}
+
+test "a stalk hisses and burns where it stands, so burnt ground isn't heard again" {
+  staged = race.run(planted("12 m of dry sedge"), ms(300))
+  from = each(0, 60, 200, 300, 450, 590, 600, 800)
+  offset = staged.course.spots[from..].find_where(spot => spot.stalk is not none) else panic("bare")
+  at = from + offset
+  span = Span { start: 0, end: ms(200) }
+  frames = played_alone(staged, at, each(Part { hiss: span }, Part { burn: span }))
+  expect (heard_position(frames) - min(F64(at) / 600.0, 1.0)).abs() < 0.001
+}
+
+test "a gust that leads through grass is heard all the way, and from where it is" {
+  staged =
+    race.run(planted("20 m of {each("sedge", "wormwood", "reeds", "feather grass")}"), ms(9000))
+  pieces = played(staged)[..staged.won_at].chunks(ms(200)).list()
+  for index, piece in pieces {
+    expect decibels(piece) > -40.0
+
+    // The stalks behind the gust are still springing back, so its sound trails it a little.
+    gust = (F64(index) + 0.5) / F64(pieces.size)
+    expect gust - 0.07 < heard_position(piece) < gust + 0.02
+  }
+}
