@@ -88,3 +88,8 @@ test "a gust that leads through grass is heard all the way, and from where it is
     expect gust - 0.07 < heard_position(piece) < gust + 0.02
   }
 }
+
+test "the gust never drops to a lull, however long it has led" (led_for: u32) {
+  lead = Lead { runner: :wind, first: 0, last: 0, seized: 0, since: 0 }
+  expect 0.6 < gust_force([lead], led_for) < 2.7
+}
