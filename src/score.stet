@@ -25,6 +25,13 @@ spec fn is_wind_first(race: Race, spot: Int) -> Bool {
   }
 }
 
+// Whether at `time` the fire lights the stalk at `at`, or beats the gust to a spot beyond it.
+spec fn is_cut_off(race: Race, at: Size, time: Int) -> Bool {
+  any spot in at..race.fire.size {
+    race.fire[spot] == some(time) and (spot == at or time <= race.wind[spot])
+  }
+}
+
 // Returns a part for each spot.
 pub fn write(race: Race) -> List<Part> {
   claim result.size == race.course.spots.size
@@ -40,6 +47,20 @@ pub fn write(race: Race) -> List<Part> {
   claim every at, part in result {
     has_stalk = race.course.spots[at].stalk is not none
     part.hiss?.start == if has_stalk and is_wind_first(race, at) { race.wind[at] } else { none }
+  }
+
+  // A hiss goes on long enough to be heard, unless the fire cuts it off.
+  claim every at, part in result {
+    if part.hiss is some(hiss) {
+      hiss.end - hiss.start >= 250 * frames_per_ms or is_cut_off(race, at, hiss.end)
+    }
+  }
+
+  // A stalk burns for long enough to pop, and is ash in well under a second.
+  claim every part in result {
+    if part.burn is some(burn) {
+      100 * frames_per_ms <= burn.end - burn.start <= 700 * frames_per_ms
+    }
   }
 
   // A stalk burns when the fire reaches it, and bare ground makes no sound.
@@ -77,7 +98,7 @@ pub fn write(race: Race) -> List<Part> {
 
     invariant if overtaken is some(time) {
       (race.winner is :fire and time == race.won_at)
-        or any spot in at..parts.size { race.fire[spot] == some(time) }
+        or any spot in at..parts.size { race.fire[spot] == some(time) and time <= race.wind[spot] }
     }
 
     invariant every spot in at..parts.size {
