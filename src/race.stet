@@ -34,6 +34,11 @@ pub type Race {
 
 fn blow(course: Land) -> List<Int> {
   claim result.size == course.spots.size
+  claim result[0] == 0
+  claim every at in 1..result.size {
+    result[at] == result[at - 1] + course.spots[at - 1].wind_pace
+  }
+
   claim every near in 0..result.size {
     every far in near + 1..result.size { result[near] < result[far] }
   }
@@ -50,13 +55,64 @@ fn blow(course: Land) -> List<Int> {
 data Ember { thrown_from: Int, catches_at: Int }
 data Blaze { catches: List<Int?>, embers: Map<Int, Int> }
 
+// When the flames get to `at` along the ground, given when the spots before it caught.
+spec fn flames_at(course: Land, lit_at: Int, catches: [Int?], at: Int) -> Int? {
+  if at == 0 { return lit_at }
+  caught = try (try catches.get(at - 1))
+  pace = try (try course.spots.get(at - 1)).fire_pace
+  caught + pace
+}
+
+// When an ember from the spot `from` would light the spot `at`, or none if none lands there.
+spec fn ember_at(course: Land, catches: [Int?], from: Int, at: Int) -> Int? {
+  caught = try (try catches.get(from))
+  leap = try (try course.spots.get(from)).stalk?.ember
+  if from >= course.finish or at != min(from + leap, course.finish) { return none }
+  caught + (at - from) * ember_pace + smoulder_frames
+}
+
+spec fn is_no_later(time: Int?, other: Int?) -> Bool {
+  other is none or (time is some(a) and other is some(b) and a <= b)
+}
+
+// Whether `at` catches when the flames or an ember first get there. Salt never catches, and damp
+// ground waits for the flames.
+spec fn catches_on_time(course: Land, lit_at: Int, catches: [Int?], at: Size) -> Bool {
+  require at < catches.size, at < course.spots.size
+
+  spot = course.spots[at]
+  flames = flames_at(course, lit_at, catches, at)
+  if spot.fire_pace is none { return catches[at] is none }
+  if not spot.catches_embers { return catches[at] == flames }
+  is_no_later(catches[at], flames)
+    and (every from in 0..at {
+      is_no_later(catches[at], ember_at(course, catches, from, at))
+    })
+    and (catches[at] == flames
+      or any from in 0..at { catches[at] == ember_at(course, catches, from, at) })
+}
+
 // Flames and embers only move to the right, so one pass finds when each spot first catches.
 fn burn(course: Land, lit_at: Int) -> Blaze {
   claim result.catches.size == course.spots.size
+  claim every at in 0..course.spots.size { catches_on_time(course, lit_at, result.catches, at) }
 
   var catches = List<Int?>(), embers = Map<Int, Int>()
   var flames_arrive: Int? = lit_at, first_to_land = Map<Int, Ember>()
   for at, spot in course.spots {
+    invariant catches.size == at and flames_arrive == flames_at(course, lit_at, catches, at)
+    invariant every done in 0..at { catches_on_time(course, lit_at, catches, done) }
+    invariant every target, ember in first_to_land {
+      0 <= ember.thrown_from < at
+        and ember_at(course, catches, ember.thrown_from, target) == ember.catches_at
+    }
+
+    invariant every from in 0..at {
+      every target in at..course.spots.size {
+        is_no_later(first_to_land.get(target)?.catches_at, ember_at(course, catches, from, target))
+      }
+    }
+
     if first_to_land.swap_remove(at) is some(ember) and spot.catches_embers {
       if is_before(ember.catches_at, flames_arrive) {
         flames_arrive = ember.catches_at
@@ -96,6 +152,15 @@ pub fn run(take course: Land, head_start: Int) -> Race {
   claim (result.winner is :fire)
     == (burn(result.course, head_start).catches[result.course.finish] is some(time)
       and time <= result.wind[result.course.finish])
+
+  // The times are the gust's and the fire's own. The only ones dropped are those after the win.
+  claim result.course == old course and result.wind == blow(result.course)
+  claim every at, caught in burn(result.course, head_start).catches {
+    is_too_late = caught is some(time)
+      and time > result.won_at
+      and (at < result.course.finish or result.winner is :wind)
+    result.fire[at] == if is_too_late { none } else { caught }
+  }
 
   finish = course.finish
   wind = blow(course)
