@@ -183,11 +183,54 @@ pub fn run(take course: Land, head_start: Int) -> Race {
 // to `last`. It took the lead at the spot `seized`, which an ember can put beyond `first`.
 pub data Lead { runner: Runner, first: Int, last: Int, seized: Int, since: Int }
 
+// Whether the fire gets to `spot`, or to one nearer the line, by the frame `time`.
+spec fn Race.burns_as_far(self, spot: Int, time: Int) -> Bool {
+  any ahead in max(spot, 0)..@course.finish + 1 { @fire[ahead] is some(caught) and caught <= time }
+}
+
+// Whether the lead's runner is first to each of its spots, and takes it when and where it says.
+spec fn Race.bears_out(self, lead: Lead) -> Bool {
+  0 <= lead.first <= lead.last <= @course.finish
+    and (every spot in lead.first..lead.last + 1 {
+      (lead.runner is :fire) == @burns_as_far(spot, @wind[spot])
+    })
+    and match lead.runner {
+      :wind => lead.seized == lead.first and lead.since == @wind[lead.first]
+      :fire => lead.first <= lead.seized <= @course.finish
+        and @fire[lead.seized] == lead.since
+        and not @burns_as_far(lead.first, lead.since - 1)
+    }
+}
+
 // Returns the leads in order, from the start to the finish line.
 pub fn Race.leads(self) -> List<Lead> {
+  claim every lead in result { @bears_out(lead) }
+
+  // They leave no gap, each is a change of leader, and the last is the winner's.
+  claim result.first()?.first == 0
+  claim every at in 1..result.size {
+    result[at].first == result[at - 1].last + 1 and result[at].runner != result[at - 1].runner
+  }
+
+  claim result.last() is some(lead) and lead.last == @course.finish and lead.runner == @winner
+
   // This goes from right to left, keeping the first time that the fire got this far or farther.
   var leads = List<Lead>(), fire_time: Int? = none, fire_spot = 0
-  for at in reverse 0..=@course.finish {
+  for at in reverse 0..@course.finish + 1 {
+    invariant every spot in at..@course.finish + 1 { is_no_later(fire_time, @fire[spot]) }
+    invariant fire_time is none
+      or (at <= fire_spot <= @course.finish and @fire[fire_spot] == fire_time)
+    invariant every lead in leads { @bears_out(lead) }
+    invariant (leads.last()?.first else @course.finish + 1) == at
+    invariant if leads.first() is some(lead) {
+      lead.last == @course.finish and lead.runner == @winner
+    }
+
+    invariant every later in 1..leads.size {
+      leads[later - 1].first == leads[later].last + 1
+        and leads[later - 1].runner != leads[later].runner
+    }
+
     if @fire[at] is some(time) and is_before(time, fire_time) {
       (fire_time, fire_spot) = (time, at)
     }
