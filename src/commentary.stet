@@ -63,13 +63,34 @@ fn events(race: Race) -> List<Event> {
   told.sorted_by(event => event.time)
 }
 
-fn margin(race: Race) -> Text {
-  loser_front = match race.winner {
-    :wind => fire_front(race) else return "before the fire ever takes hold"
+// Whether the loser had got to `spot` when the race was won.
+spec fn had_loser_reached(race: Race, spot: Size) -> Bool {
+  require spot <= race.course.finish
+
+  match race.winner {
+    :wind => race.fire[spot] is some(caught) and caught <= race.won_at
+    :fire => race.wind[spot] <= race.won_at
+  }
+}
+
+// Returns how many spots short of the line the loser was, or none if it had never started.
+fn winning_gap(race: Race) -> Int? {
+  spec finish = race.course.finish
+  claim if result is some(gap) { 0 <= gap <= finish and had_loser_reached(race, finish - gap) }
+  claim every spot in 0..=finish {
+    if had_loser_reached(race, spot) { result is some(gap) and spot <= finish - gap }
+  }
+
+  loser_front = try match race.winner {
+    :wind => fire_front(race)
     :fire => race.wind.partition_point(time => time <= race.won_at) - 1
   }
 
-  gap = race.course.finish - loser_front
+  race.course.finish - loser_front
+}
+
+fn margin(race: Race) -> Text {
+  gap = winning_gap(race) else return "before the fire ever takes hold"
   if gap * 10 < spots_per_metre { "by a stalk" } else { "by {metres(gap, 1)} m" }
 }
 

@@ -1,5 +1,8 @@
 import ./description
-import ./fixtures { Sketch, ms, planted, sketched }
+import ./courses { Course }
+import ./fixtures { Plots, Sketch, ms, patches_of, planted, sketched }
+import ./land
+import ./race { Runner }
 
 fn told(words: Str, head_start: Int) -> Text {
   tell(description.parse(words), race.run(planted(words), head_start))
@@ -38,4 +41,105 @@ test "any race ends with its winner's name" (sketch: List<Sketch>, head_start: u
   staged = race.run(sketched(sketch), head_start)
   expect tell([], staged).lines().last() is some(line)
     and line.starts_with("The {staged.winner.name} wins")
+}
+
+test "a win by the fire is measured back to where the gust was" {
+  // The fire covers the 6 m in 0.625 s, while the gust covers 3 m.
+  halfway = sketched(List.filled(300, Sketch { wind_pace: 200, fire_pace: 100 }))
+  expect verdict(race.run(halfway, 0)) == "The fire wins at 0.6 s, by 3.0 m."
+  expect verdict(race.run(halfway, 29_000)) == "The fire wins at 1.2 s, by 0.1 m."
+  expect verdict(race.run(halfway, each(29_200, 30_000))).ends_with("s, by a stalk.")
+}
+
+// A judge who watches the arrivals in the order that they happen, and knows nothing of `leads`.
+data Arrival { time: Int, spot: Int, runner: Runner }
+data Judgement { changes: List<Arrival>, finish: Arrival, loser_front: Int? }
+
+fn judge(race: Race) -> Judgement {
+  var arrivals = List<Arrival>()
+  for spot in 0..=race.course.finish {
+    arrivals.push(Arrival { time: race.wind[spot], spot, runner: :wind })
+    if race.fire[spot] is some(time) { arrivals.push(Arrival { time, spot, runner: :fire }) }
+  }
+
+  // Of two at once, the farther counts, and then the fire.
+  arrivals.sort_by(arrival => (arrival.time, -arrival.spot, arrival.runner is :wind))
+  var front = arrivals[0], changes = List<Arrival>()
+  for arrival in arrivals {
+    if arrival.spot <= front.spot { continue }
+    if arrival.runner != front.runner { changes.push(arrival) }
+    front = arrival
+  }
+
+  losers = arrivals.filter(arrival => arrival.runner != front.runner and arrival.time <= front.time)
+  Judgement { changes, finish: front, loser_front: losers.map(arrival => arrival.spot).max() }
+}
+
+// Whether a printed number is `count / per_unit`, rounded to the nearest `step`.
+fn reads_as(word: Str, count: Int, per_unit: Int, step: F64) -> Bool {
+  word.to_float() is some(number) and (number - F64(count) / F64(per_unit)).abs() <= 0.5001 * step
+}
+
+// Returns how far the ember flew that lit the grass at this arrival.
+fn leap_to(race: Race, lit: Arrival) -> Int? {
+  for from in 0..lit.spot {
+    (some(thrown), some(leap)) =
+      (race.fire[from], race.course.spots[from].stalk?.ember) else continue
+    flight = lit.spot - from
+    lands_here = min(from + leap, race.course.finish) == lit.spot
+    if lands_here and thrown + flight * 48 + ms(100) == lit.time { return flight }
+  }
+
+  none
+}
+
+fn expect_a_true_story(race: Race) {
+  judged = judge(race)
+  lines = tell([], race).lines()
+  changes = lines.filter(line => ["ember", "flames", "slips ahead"].any(cue => line.contains(cue)))
+  expect changes.size == judged.changes.size
+  for index, change in judged.changes {
+    line = changes[index]
+    words = line.words().list()
+    expect reads_as(words[0], change.time, 48_000, 0.1) and reads_as(words[2], change.spot, 50, 1.0)
+    expect (line.contains("steals") or line.contains("loses its voice")) == (change.runner is :fire)
+
+    // The fire took the lead by an ember unless it came along the ground from the spot before.
+    behind = change.spot - 1
+    is_along_ground =
+      race.fire[behind] is some(time) and race.course.spots[behind].fire_pace == change.time - time
+    expect line.contains("ember") == (change.runner is :fire and not is_along_ground)
+    if line.contains("ember") {
+      leap = leap_to(race, change) else panic("an ember was thrown")
+      expect reads_as(words[7], leap, 50, 1.0)
+    }
+
+    ground = race.course.spots[change.spot]
+    is_damp = ground.fire_pace is not none and not ground.catches_embers
+    expect line.contains("over the salt") == (ground.fire_pace is none)
+    expect line.contains("Damp ground") == (change.runner is :wind and is_damp)
+  }
+
+  result = lines[lines.size - 1]
+  words = result.words().list()
+  expect words[1] == judged.finish.runner.name
+    and reads_as(words[4], judged.finish.time, 48_000, 0.1)
+  expect match judged.loser_front.map(front => race.course.finish - front) {
+    none => result.ends_with("before the fire ever takes hold.")
+    some(0..=4) => result.ends_with("by a stalk.")
+    some(gap) => reads_as(words[7], gap, 50, 0.1)
+  }
+}
+
+test "a course's story agrees with a judge" {
+  course = each(Course.all)
+  expect_a_true_story(race.run(planted(course.words(), each(1..6)), ms(course.head_start.ms())))
+}
+
+test "any land's story agrees with a judge" (plots: Plots, seed: Int, head_start: u16) {
+  expect_a_true_story(race.run(land.plant(patches_of(plots), seed), head_start))
+}
+
+test "any sketch's story agrees with a judge" (sketch: List<Sketch>, head_start: u16) {
+  expect_a_true_story(race.run(sketched(sketch), head_start))
 }

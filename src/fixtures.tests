@@ -1,6 +1,7 @@
 // Lands for the other modules' tests.
 import ./description
 import ./land { Land, Pace, Spot, Stalk }
+import ./steppe { Ground, Patch }
 
 pub fn planted(words: Str, seed: Int = 1) -> Land { land.plant(description.parse(words), seed) }
 pub fn ms(count: Int) -> Int { count * land.frames_per_ms }
@@ -40,4 +41,13 @@ pub fn sketched(sketch: [Sketch]) -> Land {
   var spots = sketch.map(each_spot => each_spot.spot())
   spots.grow_by(2, Sketch { wind_pace: 200, fire_pace: 200 }.spot())
   Land { spots, finish: sketch.size }
+}
+
+// Patches for generated lands that a description could give, kept short so that they're quick.
+pub type ShortLength = Int where 1 <= it <= 20
+pub data Plot { metres: ShortLength, ground: Ground }
+pub type Plots = List<Plot> where 1 <= it.size <= 6
+
+pub fn patches_of(plots: Plots) -> List<Patch> {
+  plots.map(plot => Patch { metres: plot.metres, ground: plot.ground })
 }

@@ -19,7 +19,8 @@ pub type Race {
   pub readonly won_at: Int,
 }
   claim @wind.size == @course.spots.size and @fire.size == @course.spots.size
-  // The gust only moves forward.
+  // The gust sets off at frame 0, and only moves forward.
+  claim @wind[0] == 0 and @won_at >= 0
   claim every near in 0..@wind.size {
     every far in near + 1..@wind.size { @wind[near] < @wind[far] }
   }
@@ -96,6 +97,7 @@ spec fn catches_on_time(course: Land, lit_at: Int, catches: [Int?], at: Size) ->
 fn burn(course: Land, lit_at: Int) -> Blaze {
   claim result.catches.size == course.spots.size
   claim every at in 0..course.spots.size { catches_on_time(course, lit_at, result.catches, at) }
+  claim every caught in result.catches { is_no_later(lit_at, caught) }
 
   var catches = List<Int?>(), embers = Map<Int, Int>()
   var flames_arrive: Int? = lit_at, first_to_land = Map<Int, Ember>()
@@ -147,7 +149,7 @@ fn is_before(time: Int, other: Int?) -> Bool {
 }
 
 // The gust sets off at frame 0, and the fire is lit in the same place `head_start` frames later.
-pub fn run(take course: Land, head_start: Int) -> Race {
+pub fn run(take course: Land, head_start: Size) -> Race {
   // The type's claim alone would allow a gust that won because the fire's arrival was dropped.
   claim (result.winner is :fire)
     == (burn(result.course, head_start).catches[result.course.finish] is some(time)
