@@ -21,3 +21,21 @@ test "either runner can win the duel" {
   winners = List.filled_by(12, seed => staged(:duel, seed).winner)
   expect winners.has(:wind) and winners.has(:fire)
 }
+
+// Someone who has kept a land and a seed should get the same race from a later version too.
+test "a land and a seed go on giving the race that they always have" {
+  expect commentary.tell([], staged(:marathon, 2027)).ends_with("""
+    The race:
+        0.0 s     0 m  The gust sets off.
+        0.7 s     0 m  The fire is lit.
+        3.3 s    17 m  The flames run the gust down, and it loses its voice.
+        7.4 s    37 m  Damp ground stalls the flames, and the hiss bursts out in front.
+       20.4 s    99 m  The flames run the gust down, and it loses its voice.
+       22.2 s   107 m  Damp ground stalls the flames, and the hiss bursts out in front.
+       31.1 s   147 m  An ember leaps 15 m and steals the lead.
+       35.8 s   170 m  Damp ground stalls the flames, and the hiss bursts out in front.
+
+    The wind wins at 41.2 s, by 2.9 m.
+
+    """)
+}

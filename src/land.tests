@@ -41,3 +41,11 @@ test "rewording one patch leaves the next as it was" {
   expect planted("salt 24 m, reeds").spots[second_patch..]
     == planted("wormwood, reeds").spots[second_patch..]
 }
+
+test "every bit of the seed counts, in every patch" (seed: Int) {
+  other = seed ^ (1 <<% each(0..64))
+  spots = planted("2 m of sedge, 2 m of sedge", seed).spots
+  other_spots = planted("2 m of sedge, 2 m of sedge", other).spots
+  expect spots[..100] != other_spots[..100] and spots[100..200] != other_spots[100..200]
+  expect spots[..100] != spots[100..200]
+}

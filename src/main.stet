@@ -35,6 +35,25 @@ Options is cli.Cli {
 
 // Saves the race's sound, and returns its story.
 fn stage(options: Options) -> Text {
+  // The sound and the story are of one race, which depends on the land, the seed and the head start
+  // that were asked for, and on nothing else.
+  spec words = options.course?.words() else options.words.join(" ")
+  spec frames = (options.head_start else options.course?.head_start else 1s).ms() * 48
+  claim before recording.Recording.write_wav(saved, _) {
+    asked = race.run(land.plant(description.parse(words), options.seed), frames)
+    saved == recording.master(mixer.play(asked, score.write(asked)))
+  }
+
+  claim if succeeds {
+    asked = race.run(land.plant(description.parse(words), options.seed), frames)
+    result == commentary.tell(description.parse(words), asked)
+  }
+
+  // There's no story unless the sound was saved.
+  claim if succeeds {
+    recording.Recording.write_wav returned _ and io.save_with returned _
+  }
+
   patches = description.parse(options.course?.words() else options.words.join(" "))
   head_start = options.head_start else options.course?.head_start else 1s
   staged = race.run(land.plant(patches, options.seed), head_start.ms() * land.frames_per_ms)

@@ -52,3 +52,26 @@ test "the courses can be listed, but not raced along with other land" with scena
     expect read_file_bytes("race.wav") is none
   })
 }
+
+fn saved_by(command: Str) -> List<u8> {
+  expect run_command(command).exit_code == 0
+  read_file_bytes("race.wav") else panic("the race was saved")
+}
+
+test "each seed replaces the file with a race of its own" with scenarios {
+  with_tool(() => {
+    seeds = [0, 1, -1, 4, 5, 257, 65_537, 4_294_967_297, Int.min_value(), Int.max_value()]
+    files = seeds.map(seed => saved_by("1 m of sedge --seed={seed}"))
+    expect Set.of(files).size == seeds.size
+  })
+}
+
+test "the head start is a second unless it's given, and counts in whole milliseconds"
+    with scenarios {
+  with_tool(() => {
+    expect run_command("6 m of sedge").stdout.contains("1.0 s     0 m  The fire is lit.")
+    twenty = saved_by("1 m of sedge --head-start 20ms")
+    expect saved_by("1 m of sedge --head-start 20900us") == twenty
+    expect saved_by("1 m of sedge --head-start 21ms") != twenty
+  })
+}
