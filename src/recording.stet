@@ -61,16 +61,31 @@ fn wav_header(frame_count: Size) -> List<u8> {
   header
 }
 
+// Whether a player reads `sample` from the two bytes at `at`.
+spec fn holds_sample(bytes: [u8], at: Size, sample: Int) -> Bool {
+  at + 2 <= bytes.size
+    and Int(bytes[at]) + 256 * Int(bytes[at + 1])
+      == if sample < 0 { sample + 65_536 } else { sample }
+}
+
+fn encode(frames: [Frame]) -> List<u8> {
+  // Each frame is written in order, the left ear first, and no sample wraps around.
+  claim result.size == 4 * frames.size
+  claim every at, frame in frames {
+    holds_sample(result, 4 * at, frame.left) and holds_sample(result, 4 * at + 2, frame.right)
+  }
+
+  var bytes = List<u8>()
+  for frame in frames {
+    bytes.put_le16(u16.wrap(i16(frame.left)))
+    bytes.put_le16(u16.wrap(i16(frame.right)))
+  }
+
+  bytes
+}
+
 // Passes the file to `add` in pieces, so that a long race isn't held in memory twice.
 pub fn Recording.write_wav<E>(self, add: fn([u8]) fails E) {
   add(wav_header(@frames.size))
-  for piece in @frames.chunks(frames_per_piece) {
-    var bytes = List<u8>()
-    for frame in piece {
-      bytes.put_le16(u16.wrap(i16(frame.left)))
-      bytes.put_le16(u16.wrap(i16(frame.right)))
-    }
-
-    add(bytes)
-  }
+  for piece in @frames.chunks(frames_per_piece) { add(encode(piece)) }
 }

@@ -21,6 +21,17 @@ test "no frame is lost between pieces" {
   expect file.le32(40) == u32(file.size - 44)
 }
 
+test "every frame of several pieces reads back in its place" {
+  count = each(frames_per_piece - 1, frames_per_piece, 3 * frames_per_piece + 1)
+  mix = List.filled_by(count, at => Frame { left: i32(ceiling - at), right: i32(at % 999 - 500) })
+  file = wav_of(mix)
+  expect file.size == 44 + 4 * count
+  for at, frame in mix {
+    expect file.le16(44 + 4 * at) == u16.wrap(frame.left)
+    expect file.le16(46 + 4 * at) == u16.wrap(frame.right)
+  }
+}
+
 test "any sound is brought to the ceiling, and silence stays silent" (mix: List<Frame>) {
   loudest = master(mix).frames.map(frame => loudness(frame)).max() else 0
   expect loudest == if mix.all(frame => frame == Frame {}) { 0 } else { ceiling }
