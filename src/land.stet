@@ -119,14 +119,21 @@ fn plant_bands(edit spots: List<Spot>, growth: Growth, count: Int, edit rng: ran
   }
 }
 
-fn spark_at_edge(edit spots: [Spot], growth: Growth, edit rng: random.Rng) {
-  if growth.moisture is :damp { return }
-  var left = embers_at_an_edge
-  for at in reverse 0..spots.size {
-    edit stalk = spots[at].stalk else continue
-    stalk.ember = draw_leap(growth, edit rng)
-    left -= 1
-    if left == 0 { return }
+// `spots` are those of `patches`, and end at a salt flat. The last patch may have too few stalks,
+// so this goes back through the others.
+fn spark_at_edge(edit spots: [Spot], patches: [Patch], edit rng: random.Rng) {
+  var left = embers_at_an_edge, end = spots.size
+  for patch in reverse patches {
+    :grown(growth) = patch.ground else return
+    start = end - patch.metres * spots_per_metre
+    for at in reverse start..end {
+      edit stalk = spots[at].stalk else continue
+      if growth.moisture != :damp { stalk.ember = draw_leap(growth, edit rng) }
+      left -= 1
+      if left == 0 { return }
+    }
+
+    end = start
   }
 }
 
@@ -157,7 +164,6 @@ pub fn plant(patches: [Patch], seed: Int) -> Land {
         fire_pace: none,
       })
       :grown(growth) => {
-        start = spots.size
         if growth.is_banded {
           plant_bands(edit spots, growth, count, edit rng)
         } else {
@@ -165,7 +171,7 @@ pub fn plant(patches: [Patch], seed: Int) -> Land {
         }
 
         if patches.get(index + 1)?.ground == :salt {
-          spark_at_edge(edit spots[start..], growth, edit rng)
+          spark_at_edge(edit spots, patches[..=index], edit rng)
         }
       }
     }

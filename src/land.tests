@@ -1,4 +1,4 @@
-import ./fixtures { planted }
+import ./fixtures { Plots, patches_of, planted }
 
 fn stalks_of(words: Str) -> List<Stalk> {
   land = planted(words)
@@ -48,4 +48,40 @@ test "every bit of the seed counts, in every patch" (seed: Int) {
   other_spots = planted("2 m of sedge, 2 m of sedge", other).spots
   expect spots[..100] != other_spots[..100] and spots[100..200] != other_spots[100..200]
   expect spots[..100] != spots[100..200]
+}
+
+test "the edge of the salt has three throwers, even if the last patch has only two stalks" {
+  stalks = stalks_of("12 m of reeds in bands, 1 m of thin reeds in bands, salt")
+  expect stalks.last_items(3).all(stalk => stalk.ember is not none)
+  expect stalks.count(stalk => stalk.ember is not none) == 3
+}
+
+test "each spot is planted as its patch says, and throws embers by the rules" (
+  plots: Plots,
+  seed: Int,
+) {
+  patches = patches_of(plots)
+  land = plant(patches, seed)
+  grounds = patches.flat_map(patch => List.filled(patch.metres * 50, patch.ground))
+  expect land.finish == grounds.size
+
+  var throwers_owed = 0
+  for at, ground in reverse grounds {
+    spot = land.spots[at]
+    :grown(growth) = ground else {
+      expect spot.stalk is none and spot.fire_pace is none and not spot.catches_embers
+      throwers_owed = 3
+      continue
+    }
+
+    is_damp = growth.moisture is :damp
+    expect spot.fire_pace is not none and spot.catches_embers == not is_damp
+    stalk = spot.stalk else continue
+    expect stalk.species == :wild(growth.plant)
+    if is_damp or growth.is_banded or throwers_owed > 0 {
+      expect (stalk.ember is not none) == (throwers_owed > 0 and not is_damp)
+    }
+
+    throwers_owed -= 1
+  }
 }
