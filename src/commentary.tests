@@ -25,6 +25,25 @@ test "the story has the land, each change of lead and the result" {
     """
 }
 
+test "a fire that dies at the salt is told in its turn" {
+  expect told("10 m of dry sedge, 5 m of dry sedge, 30 m of salt", ms(100)) == """
+    The land, from left to right:
+          0 m  10 m of dry sedge
+         10 m  5 m of dry sedge
+         15 m  30 m of salt flat
+
+    The race:
+        0.0 s     0 m  The gust sets off.
+        0.1 s     0 m  The fire is lit.
+        1.5 s     7 m  The flames run the gust down, and it loses its voice.
+        2.9 s    15 m  The fire gets no farther than the edge of the salt.
+        3.0 s    15 m  The gust slips ahead over the salt, with nothing to rustle.
+
+    The wind wins at 7.0 s, by 30.0 m.
+
+    """
+}
+
 test "the story says what became of a fire that didn't finish" {
   expect told("reeds, 30 m of salt", ms(900)).contains("no farther than the edge of the salt")
   expect told("salt, reeds", 0).contains("before the fire ever takes hold")

@@ -13,6 +13,12 @@ test "adjectives and lengths go with their own patch" {
   expect understood("a wide salt flat, narrow wormwood") == "12 m of salt flat, 12 m of wormwood"
 }
 
+test "other words for the same thing mean the same" {
+  expect understood("small low sparse wet feathergrass with long high dense parched reedbeds")
+    == "12 m of short thin damp feather grass, 48 m of tall thick dry reeds"
+  expect understood("green grasses") == "24 m of damp feather grass"
+}
+
 test "a hollow is damp sedge unless it's said not to be" {
   expect understood("a hollow") == "6 m of damp sedge"
   expect understood("a dry hollow of reeds") == "6 m of dry reeds"

@@ -22,3 +22,8 @@ cmp course.wav words.wav
 "$PROGRAM" "2000 m of feather grass" --head-start 1h > report
 grep -q "The wind wins at 400.0 s" report
 [ "$(wc -c < race.wav)" -gt 76800000 ]
+
+# A result that can't be printed is a failure.
+code=0
+"$PROGRAM" "1 m of reeds" > /dev/full 2> error || code=$?
+[ "$code" = 1 ]
