@@ -1,4 +1,4 @@
-import ./fixtures { ms, planted }
+import ./fixtures { ms, planted, sketched }
 
 fn played(staged: Race) -> List<Frame> { play(staged, score.write(staged)) }
 
@@ -92,4 +92,16 @@ test "a gust that leads through grass is heard all the way, and from where it is
 test "the gust never drops to a lull, however long it has led" (led_for: u32) {
   lead = Lead { runner: :wind, first: 0, last: 0, seized: 0, since: 0 }
   expect 0.6 < gust_force([lead], led_for) < 2.7
+}
+
+test "the gust surges when it takes the lead back" {
+  leads = race.run(planted("dry sedge, a wide hollow"), ms(100)).leads()
+  expect gust_force(leads, leads[2].since) > 1.5 * gust_force(leads, leads[2].since + ms(2000))
+}
+
+test "two stalks that are alike still make their own noise" {
+  staged = race.run(sketched([]), 0)
+  span = Span { start: 0, end: ms(100) }
+  expect hiss_of(staged, staged.leads(), 0, span) != hiss_of(staged, staged.leads(), 1, span)
+  expect pop_of(staged, 0, span) != pop_of(staged, 1, span)
 }
