@@ -10,8 +10,9 @@ const frames_per_piece = 16_384
 pub data Frame { left: i32 = 0, right: i32 = 0 }
 
 pub type Recording { pub readonly frames: List<Frame> }
+  // This doesn't use `ceiling`, so that raising that can't raise the limit too.
   claim every frame in @frames {
-    -ceiling <= frame.left <= ceiling and -ceiling <= frame.right <= ceiling
+    -29_200 <= frame.left <= 29_200 and -29_200 <= frame.right <= 29_200
   }
 
 fn loudness(frame: Frame) -> Int { max(Int(frame.left).abs(), Int(frame.right).abs()) }
