@@ -13,6 +13,14 @@ test "adjectives and lengths go with their own patch" {
   expect understood("a wide salt flat, narrow wormwood") == "12 m of salt flat, 12 m of wormwood"
 }
 
+test "a full stop ends a patch" {
+  expect understood("Dry feather grass. A hollow.")
+    == "24 m of dry feather grass, 6 m of damp sedge"
+  expect understood("Reeds 30 m. Wormwood 9m. Salt.")
+    == "30 m of reeds, 9 m of wormwood, 6 m of salt flat"
+  expect understood("30 m. of reeds") == "30 m of reeds"
+}
+
 test "other words for the same thing mean the same" {
   expect understood("small low sparse wet feathergrass with long high dense parched reedbeds")
     == "12 m of short thin damp feather grass, 48 m of tall thick dry reeds"
