@@ -1,3 +1,5 @@
+import ./fixtures { Plots, patches_of }
+
 fn understood(description: Str) -> Text {
   parse(description).map(patch => patch.label()).join(", ")
 }
@@ -55,6 +57,12 @@ test "a length is whole metres, and the race has to fit in a WAV file" {
 
 test "a patch's label reads back as that patch" (patch: Patch) {
   expect parse(patch.label()) == [patch]
+}
+
+test "no patch is lost or changed, whatever is put between them" (plots: Plots) {
+  patches = patches_of(plots)
+  between = each(",", ", ", "; ", ". ", ".\n", " and ", " with ", ", then ", ". Then ")
+  expect parse(patches.map(patch => patch.label()).join(between)) == patches
 }
 
 test "any text is read or refused" (text: Text) {
