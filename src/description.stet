@@ -37,6 +37,7 @@ type Meaning =
   | density(Density)
   | moisture(Moisture)
   | extent(Extent)
+  | metres(Metres)
   | separator
   | filler
 
@@ -124,12 +125,13 @@ pub fn parse(description: Str) -> List<Patch> {
   var patches = List<Patch>(), phrase = Phrase {}
   for spelling in spaced.words() {
     word = spelling.trim_suffix(".")
-    if word.bytes.any(byte => byte.is_digit()) {
-      set_once(edit phrase.metres, parse_metres(word), word)
-      continue
+    meaning = if word.bytes.any(byte => byte.is_digit()) {
+      Meaning.metres(parse_metres(word))
+    } else {
+      meaning_of(word) else fail Mistake.unknown_word(spelling)
     }
 
-    match meaning_of(word) else fail Mistake.unknown_word(spelling) {
+    match meaning {
       :plant(plant) => set_once(edit phrase.plant, plant, word)
       :grass => phrase.says_grass = true
       :hollow => phrase.is_hollow = true
@@ -139,11 +141,13 @@ pub fn parse(description: Str) -> List<Patch> {
       :density(density) => set_once(edit phrase.density, density, word)
       :moisture(moisture) => set_once(edit phrase.moisture, moisture, word)
       :extent(extent) => set_once(edit phrase.extent, extent, word)
-      // "tall, dry reeds" is one patch, because "tall" names no ground.
-      :separator => if phrase.names_ground() {
-        patches.push(replace(edit phrase, Phrase {}).patch())
-      }
-      :filler => {}
+      :metres(metres) => set_once(edit phrase.metres, metres, word)
+      :separator | :filler => {}
+    }
+
+    // "tall, dry reeds" is one patch, because "tall" names no ground.
+    if (meaning is :separator or spelling.ends_with(".")) and phrase.names_ground() {
+      patches.push(replace(edit phrase, Phrase {}).patch())
     }
   }
 
