@@ -55,6 +55,11 @@ test "a length is whole metres, and the race has to fit in a WAV file" {
   expect parse("80000 m of reeds, 1 m of salt") fails :too_long
 }
 
+test "a count, or a piece of a longer number, isn't taken for a length" {
+  expect parse(each("reeds, 2 hollows", "3 bands of reeds")) fails :bad_length(_)
+  expect parse(each("reeds 1,200 m, wormwood", "1,001 m of reeds")) fails :bad_length("1")
+}
+
 test "a patch's label reads back as that patch" (patch: Patch) {
   expect parse(patch.label()) == [patch]
 }
