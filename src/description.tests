@@ -70,6 +70,19 @@ test "no patch is lost or changed, whatever is put between them" (plots: Plots) 
   expect parse(patches.map(patch => patch.label()).join(between)) == patches
 }
 
+test "a number is a length only if metres come straight after it" (patch: Patch, place: u8) {
+  // The label's own "30 m of" is left out, and the number is put anywhere among the other words.
+  words = patch.label().words().map(word => "{word}")[3..]
+  at = Int(place) % (words.size + 1)
+  around = (words[..at].join(" "), words[at..].join(" "))
+
+  unit = each("m", " m", " metre", " metres", " meter", " Meters")
+  expect parse("{around.0} {patch.metres}{unit} {around.1}") == [patch]
+
+  no_unit = each("", ",", ".", ",500 m", " 500 m", " of m")
+  expect parse("{around.0} {patch.metres}{no_unit} {around.1}") fails :bad_length(_)
+}
+
 test "any text is read or refused" (text: Text) {
   _ = parse(text) catch _ { return }
 }
