@@ -27,6 +27,7 @@
 - The head start counts in whole milliseconds. It's at most 7 hours, which outlasts any race.
 - Words that name no ground join the next patch, so "tall, dry reeds" is one patch. An unknown word
   is refused and not skipped, and so are two that clash, such as "tall short".
+- A number needs "m" or "metres" after it, so "2 hollows" and "1,200 m" are refused.
 - Every recording is brought to the same peak, so loudness can't be compared between files.
 - The file is 16-bit, at 48 kHz, and replaces any file of that name. A mistake in the command exits
   with 2, and a failure to save exits with 1. Neither prints a result.

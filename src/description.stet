@@ -14,7 +14,8 @@ pub fn Mistake.message(self) -> Text {
   match self {
     :empty => "describe some land, as in \"feather grass, a hollow, tall reeds\", or see --list"
     :unknown_word(word) => "\"{word}\" isn't a word for land. --help lists the words"
-    :bad_length(word) => "\"{word}\" isn't a whole number of metres from 1 to {max_metres}"
+    :bad_length(word) => "\"{word}\" isn't a length. Give whole metres from 1 to {max_metres}, "
+      + "as in \"1200 m of reeds\""
     :clash(word) => "\"{word}\" clashes with an earlier word. Put a comma between two patches"
     :unfinished => "the last patch needs feather grass, wormwood, reeds, a hollow or a salt flat"
     :growth_on_salt => "nothing grows on a salt flat. Put a comma between two patches"
@@ -38,6 +39,7 @@ type Meaning =
   | moisture(Moisture)
   | extent(Extent)
   | metres(Metres)
+  | unit
   | separator
   | filler
 
@@ -59,9 +61,10 @@ fn meaning_of(word: Str) -> Meaning? {
     "dry" | "parched" => :moisture(:dry)
     "narrow" | "small" => :extent(:narrow)
     "wide" | "long" => :extent(:wide)
+    "m" | "metre" | "metres" | "meter" | "meters" => :unit
     "," | "and" | "then" | "with" => :separator
     "a" | "an" | "the" | "of" | "in" | "some" | "more" | "patch" | "stretch" => :filler
-    "bed" | "beds" | "flat" | "flats" | "m" | "metre" | "metres" | "meter" | "meters" => :filler
+    "bed" | "beds" | "flat" | "flats" => :filler
     else => none
   }
 }
@@ -109,8 +112,11 @@ fn Phrase.patch(self) -> Patch {
   Patch { metres: @metres else (usual_metres * percent / 100), ground: @ground() }
 }
 
-// Reads "30" or "30m".
-fn parse_metres(word: Str) -> Metres {
+// Reads "30m", or the "30" of "30 m". A number with no unit may be a count, as in "2 hollows", or
+// a piece of "1,200 m".
+fn parse_metres(word: Str, next_word: Str) -> Metres {
+  has_unit = word.ends_with("m") or meaning_of(next_word) == :unit
+  if not has_unit { fail Mistake.bad_length(word) }
   number = word.trim_suffix("m").to_int() else fail Mistake.bad_length(word)
   Metres.of(number) else fail Mistake.bad_length(word)
 }
@@ -120,13 +126,14 @@ pub fn parse(description: Str) -> List<Patch> {
     result.size > 0 and steppe.total_metres(result) <= max_metres
   }
 
-  // The last comma ends the last patch.
+  // The last comma ends the last patch, and gives every number a word after it.
   spaced = "{description},".lower_ascii().replace(";", ",").replace(",", " , ")
+  spellings = spaced.words().list()
   var patches = List<Patch>(), phrase = Phrase {}
-  for spelling in spaced.words() {
+  for at, spelling in spellings {
     word = spelling.trim_suffix(".")
     meaning = if word.bytes.any(byte => byte.is_digit()) {
-      Meaning.metres(parse_metres(word))
+      Meaning.metres(parse_metres(word, spellings[at + 1].trim_suffix(".")))
     } else {
       meaning_of(word) else fail Mistake.unknown_word(spelling)
     }
@@ -142,7 +149,7 @@ pub fn parse(description: Str) -> List<Patch> {
       :moisture(moisture) => set_once(edit phrase.moisture, moisture, word)
       :extent(extent) => set_once(edit phrase.extent, extent, word)
       :metres(metres) => set_once(edit phrase.metres, metres, word)
-      :separator | :filler => {}
+      :unit | :separator | :filler => {}
     }
 
     // "tall, dry reeds" is one patch, because "tall" names no ground.
