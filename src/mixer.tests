@@ -1,3 +1,4 @@
+import ./courses { Course }
 import ./fixtures { ms, planted, sketched }
 
 fn played(staged: Race) -> List<Frame> { play(staged, score.write(staged)) }
@@ -104,4 +105,32 @@ test "two stalks that are alike still make their own noise" {
   span = Span { start: 0, end: ms(100) }
   expect hiss_of(staged, staged.leads(), 0, span) != hiss_of(staged, staged.leads(), 1, span)
   expect pop_of(staged, 0, span) != pop_of(staged, 1, span)
+}
+
+// Returns the highest that the wave gets at or between its samples, as a player that resamples it
+// by four would find. It uses a windowed sinc, 32 samples wide.
+fn true_peak(samples: [F64]) -> F64 {
+  var peak = 0.0
+  for quarter in 1..4 {
+    weights = List.filled_by(32, tap => {
+      angle = pi * (F64(tap - 15) - F64(quarter) / 4.0)
+      angle.sin() / angle * (0.5 + 0.5 * (angle / 16.0).cos())
+    })
+
+    for start in 0..samples.size - 32 {
+      var level = 0.0
+      for tap, weight in weights { level += weight * samples[start + tap] }
+      peak = max(peak, max(level.abs(), samples[start].abs()))
+    }
+  }
+
+  peak
+}
+
+test "a course doesn't clip between its samples either" {
+  course = each(Course.lake, Course.stones)
+  staged = race.run(planted(course.words()), ms(course.head_start.ms()))
+  frames = recording.master(played(staged)).frames
+  expect true_peak(frames.map(frame => F64(frame.left))) <= 32_767.0
+  expect true_peak(frames.map(frame => F64(frame.right))) <= 32_767.0
 }
