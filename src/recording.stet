@@ -14,6 +14,23 @@ pub type Recording { pub readonly frames: List<Frame> }
   claim every frame in @frames {
     -29_200 <= frame.left <= 29_200 and -29_200 <= frame.right <= 29_200
   }
+  // The wave can swing far above its samples, and it doesn't clip there either.
+  claim every at in 5..@frames.size - 6 {
+    halfway(at, near => @frames[near].left).abs() <= 32_767
+      and halfway(at, near => @frames[near].right).abs() <= 32_767
+  }
+
+// The level that a player fills in halfway from the frame `at` to the next, by Lanczos's filter of
+// twelve samples. The weights are in ten-thousandths.
+spec fn halfway(at: Int, sample: fn(Int) -> Int) -> Int {
+  weighted = 6294 * (sample(at) + sample(at + 1))
+    - 1910 * (sample(at - 1) + sample(at + 2))
+    + 939 * (sample(at - 2) + sample(at + 3))
+    - 479 * (sample(at - 3) + sample(at + 4))
+    + 212 * (sample(at - 4) + sample(at + 5))
+    - 52 * (sample(at - 5) + sample(at + 6))
+  weighted / 10_000
+}
 
 fn loudness(frame: Frame) -> Int { max(Int(frame.left).abs(), Int(frame.right).abs()) }
 
