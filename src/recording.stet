@@ -1,8 +1,9 @@
 // Sets the level of a mix, and writes it as a 16-bit stereo WAV file.
 import ./land { frames_per_second }
 
-// The loudest sample is 1 dB below full scale, which leaves room for a player to resample it.
-const ceiling = 29_200
+// The loudest sample is at half of full scale. A crack is white noise, so a player that resamples
+// it needs the rest.
+const ceiling = 16_384
 
 const bytes_per_frame = 4
 const frames_per_piece = 16_384
@@ -12,7 +13,7 @@ pub data Frame { left: i32 = 0, right: i32 = 0 }
 pub type Recording { pub readonly frames: List<Frame> }
   // This doesn't use `ceiling`, so that raising that can't raise the limit too.
   claim every frame in @frames {
-    -29_200 <= frame.left <= 29_200 and -29_200 <= frame.right <= 29_200
+    -16_384 <= frame.left <= 16_384 and -16_384 <= frame.right <= 16_384
   }
   // The wave can swing far above its samples, and it doesn't clip there either.
   claim every at in 5..@frames.size - 6 {
@@ -30,6 +31,14 @@ spec fn halfway(at: Int, sample: fn(Int) -> Int) -> Int {
     + 212 * (sample(at - 4) + sample(at + 5))
     - 52 * (sample(at - 5) + sample(at + 6))
   weighted / 10_000
+}
+
+proof fn half_scale_leaves_room(frames: [Frame]) {
+  require every frame in frames { loudness(frame) <= 16_384 }
+  claim every at in 5..frames.size - 6 {
+    halfway(at, near => frames[near].left).abs() <= 32_767
+      and halfway(at, near => frames[near].right).abs() <= 32_767
+  }
 }
 
 fn loudness(frame: Frame) -> Int { max(Int(frame.left).abs(), Int(frame.right).abs()) }
@@ -58,6 +67,7 @@ pub fn master(take mix: List<Frame>) -> Recording {
     frame.right = i32(Int(frame.right) * ceiling / peak)
   }
 
+  proof { half_scale_leaves_room(mix) }
   Recording { frames: mix }
 }
 

@@ -12,7 +12,7 @@ test "a small file, byte for byte" {
   expect codec.hex(file)
     == "524946462c00000057415645666d74201000000001000200"
       + "80bb000000ee0200040010006461746108000000"
-      + "1072f8c600000000"
+      + "004000e000000000"
 }
 
 test "no frame is lost between pieces" {
@@ -23,7 +23,11 @@ test "no frame is lost between pieces" {
 
 test "every frame of several pieces reads back in its place" {
   count = each(frames_per_piece - 1, frames_per_piece, 3 * frames_per_piece + 1)
-  mix = List.filled_by(count, at => Frame { left: i32(ceiling - at), right: i32(at % 999 - 500) })
+  mix = List.filled_by(count, at => Frame {
+    left: i32(ceiling - at / 2),
+    right: i32(at % 999 - 500),
+  })
+
   file = wav_of(mix)
   expect file.size == 44 + 4 * count
   for at, frame in mix {

@@ -16,7 +16,7 @@ import wave
 RATE = 48_000
 ROUNDING = 0.05  # The story gives times to a tenth of a second.
 SILENT = 3  # Rounding to 16 bits can leave this much of two equal sounds.
-AUDIBLE = 100  # This is 50 dB below the loudest sample.
+AUDIBLE = 100  # This is 44 dB below the loudest sample.
 LONGEST_SWAY = 0.8  # A stalk can hiss for this many seconds after the gust has passed.
 LONGEST_GAP = 0.4  # A gust with the flames on its heels can go this long between stalks.
 GUST_SPEEDS = {"feather grass": 5, "wormwood": 5.2, "reeds": 4, "sedge": 5, "salt flat": 7.5}
