@@ -49,6 +49,12 @@ test "the story says what became of a fire that didn't finish" {
   expect told("salt, reeds", 0).contains("before the fire ever takes hold")
 }
 
+test "a gust that gets ahead after the last stalk isn't said to hiss" {
+  story = told("dry feather grass, 1 m of hollow in bands, 30 m of salt", ms(400))
+  expect story.contains("5.0 s    25 m  Damp ground stalls the flames")
+  expect not story.contains("hiss")
+}
+
 test "an ember gets the credit for the lead that it steals" {
   var sketch = List.filled(300, Sketch { wind_pace: 200, fire_pace: 200 })
   sketch[0].ember = 100
