@@ -3,6 +3,7 @@ import ./courses { Course }
 import ./fixtures { Plots, Sketch, ms, patches_of, planted, sketched }
 import ./land
 import ./race { Runner }
+import ./score
 
 fn told(words: Str, head_start: Int) -> Text {
   tell(description.parse(words), race.run(planted(words), head_start))
@@ -118,6 +119,18 @@ fn leap_to(race: Race, lit: Arrival) -> Int? {
   none
 }
 
+// Whether the score has a hiss from the frame `start`, before the frame `end` and before the gust
+// gets to any salt.
+fn is_hiss_heard(race: Race, start: Int, end: Int) -> Bool {
+  for spot, part in score.write(race) {
+    if race.wind[spot] < start { continue }
+    if race.wind[spot] >= end or race.course.spots[spot].fire_pace is none { return false }
+    if part.hiss is not none { return true }
+  }
+
+  false
+}
+
 fn expect_a_true_story(race: Race) {
   judged = judge(race)
   lines = tell([], race).lines()
@@ -143,6 +156,9 @@ fn expect_a_true_story(race: Race) {
     is_damp = ground.fire_pace is not none and not ground.catches_embers
     expect line.contains("over the salt") == (ground.fire_pace is none)
     expect line.contains("Damp ground") == (change.runner is :wind and is_damp)
+
+    until = judged.changes.get(index + 1)?.time else Int.max_value()
+    expect line.contains("hiss") == is_hiss_heard(race, change.time, until)
   }
 
   result = lines[lines.size - 1]
