@@ -20,6 +20,8 @@
   once it has lit the grass, and not while it flies.
 - The gust and the fire both start at the left edge. A fire that's lit on salt never takes.
 - With no head start, the fire has the lead as it's lit, and the story doesn't call that a change.
+- The story says that the hiss bursts out only if the gust comes to a stalk before it loses that
+  lead or runs onto salt.
 - Fire only moves to the right. It crosses salt only as an ember, and the last three stalks before
   a salt flat always throw one, unless they're damp. Bands throw no others.
 - An ember that would fly past the finish lands on the line.

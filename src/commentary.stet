@@ -21,6 +21,12 @@ fn list_patches(patches: [Patch]) -> Text {
   lines
 }
 
+// Whether the gust comes to a stalk before it loses this lead or runs onto salt.
+fn meets_a_stalk(race: Race, lead: Lead) -> Bool {
+  ahead = race.course.spots[lead.first..=lead.last]
+  ahead.first_where(spot => spot.stalk is not none or spot.fire_pace is none)?.stalk is not none
+}
+
 fn change_of_lead(race: Race, lead: Lead) -> Text {
   spot = race.course.spots[lead.seized]
   match lead.runner {
@@ -31,10 +37,13 @@ fn change_of_lead(race: Race, lead: Lead) -> Text {
     }
     :wind => if spot.fire_pace is none {
       "The gust slips ahead over the salt, with nothing to rustle."
-    } else if not spot.catches_embers {
-      "Damp ground stalls the flames, and the hiss bursts out in front."
     } else {
-      "The gust outruns the flames, and the hiss bursts out in front."
+      cause = if spot.catches_embers { "The gust outruns" } else { "Damp ground stalls" }
+      if meets_a_stalk(race, lead) {
+        "{cause} the flames, and the hiss bursts out in front."
+      } else {
+        "{cause} the flames, and the wind slips ahead with nothing to rustle."
+      }
     }
   }
 }
