@@ -6,6 +6,17 @@
 - **How does a listener call a race that ends on salt,** where nothing can sound? Every course gets a
   stand of chee grass just past the finish line, which only the winner enters.
 - **Who wins a dead heat?** The fire, since the gust finds that stalk already alight.
+- **Should a leading gust always be heard over the crackle?** It isn't turned up to match. Over
+  grass in bands, where the pops are loudest, the hiss is 9 to 14 dB below them, as in the last four
+  seconds that the gust leads in `gallop` and in `duel`. A louder hiss would blur the drums.
+- **Which patch gets the words after a comma or "with"?** The next one that names ground, so that
+  "tall, dry reeds" is one patch. But then "reeds with bands, wormwood" bands the wormwood, and
+  "reeds, tall and dry, then a hollow" dries the hollow. Such words could be refused instead.
+- **Should a missing comma be refused?** Only words that clash are. "A hollow of reeds" has to be
+  one patch, and so "feather grass a hollow" is one too, even with a line break in it. The story
+  begins with the land as it was read.
+- **Should the story say who leads when there's no head start?** The fire has the lead as it's lit,
+  so dry grass may give no hiss at all, and no line says why. It could say so as the fire is lit.
 
 ## Rules that must always hold
 1. I never hear the wind while the fire is ahead, and I do hear it when it leads through grass.
@@ -19,7 +30,6 @@
 - The leader is whoever got first to the farthest spot that either has reached. An ember counts
   once it has lit the grass, and not while it flies.
 - The gust and the fire both start at the left edge. A fire that's lit on salt never takes.
-- With no head start, the fire has the lead as it's lit, and the story doesn't call that a change.
 - The story says that the hiss bursts out only if the gust comes to a stalk before it loses that
   lead or runs onto salt.
 - Fire only moves to the right. It crosses salt only as an ember, and the last three stalks before
@@ -27,9 +37,8 @@
 - An ember that would fly past the finish lands on the line.
 - Once the race is won, nothing more catches behind the line. Stalks that are alight still pop.
 - The head start counts in whole milliseconds. It's at most 7 hours, which outlasts any race.
-- Words that name no ground join the next patch, so "tall, dry reeds" is one patch. An unknown word
-  is refused and not skipped, and so are two that clash, such as "tall short".
+- An unknown word is refused and not skipped, and so are two that clash, such as "tall short".
 - A number needs "m" or "metres" after it, so "2 hollows" and "1,200 m" are refused.
 - Every recording is brought to the same peak, so loudness can't be compared between files.
 - The file is 16-bit, at 48 kHz, and replaces any file of that name. A mistake in the command exits
-  with 2, and a failure to save exits with 1. Neither prints a result.
+  with 2, and a failure to save exits with 1. Neither prints a result. The file can't be a pipe.
