@@ -1,14 +1,6 @@
 # Notes
 
 ## Open questions about the spec
-- **Is the wind heard in grass that an ember has jumped over?** That grass isn't ash yet, but the
-  wind "can be heard only while it is winning". That rule comes first, so it isn't heard.
-- **How does a listener call a race that ends on salt,** where nothing can sound? Every course gets a
-  stand of chee grass just past the finish line, which only the winner enters.
-- **Who wins a dead heat?** The fire, since the gust finds that stalk already alight.
-- **Should a leading gust always be heard over the crackle?** It isn't turned up to match. Over
-  grass in bands, where the pops are loudest, the hiss is 9 to 14 dB below them, as in the last four
-  seconds that the gust leads in `gallop` and in `duel`. A louder hiss would blur the drums.
 - **Which patch gets the words after a comma or "with"?** The next one that names ground, so that
   "tall, dry reeds" is one patch. But then "reeds with bands, wormwood" bands the wormwood, and
   "reeds, tall and dry, then a hollow" dries the hollow. Such words could be refused instead.
@@ -25,10 +17,20 @@
 4. With my eyes closed I can call the winner, and the printed result agrees.
 5. The same land and seed always give me the same race.
 6. The sound never clips.
+7. Each piece of ground that I name is in the race, with the words that I gave it, or else my
+   description is refused.
+8. From the story alone, I can tell who leads at every moment.
+9. A description that's still accepted, and each ready-made course, goes on saving the same sound,
+   byte for byte.
 
 ## Other rules
 - The leader is whoever got first to the farthest spot that either has reached. An ember counts
   once it has lit the grass, and not while it flies.
+- The wind isn't heard in grass that an ember has jumped, though that grass isn't ash yet.
+- Every course has a stand of chee grass just past the finish line, which only the winner enters, so
+  that a race that ends on salt can be called too.
+- A dead heat goes to the fire.
+- The hiss isn't turned up over bands, since it has the gaps between the beats to itself.
 - The gust and the fire both start at the left edge. A fire that's lit on salt never takes.
 - The story says that the hiss bursts out only if the gust comes to a stalk before it loses that
   lead or runs onto salt.
