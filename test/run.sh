@@ -18,6 +18,21 @@ grep -q cactus error
 cmp course words
 cmp course.wav words.wav
 
+# Each course goes on saving the same sound, byte for byte.
+for course in seesaw gallop embers lake stones duel marathon; do
+  "$PROGRAM" --course $course -o $course.wav > report
+  cksum $course.wav
+done > sums
+diff - sums << END
+1911954862 5229524 seesaw.wav
+3832301825 3704084 gallop.wav
+3133015867 4389572 embers.wav
+1831977057 2861524 lake.wav
+1170191816 3831296 stones.wav
+3481383141 4026324 duel.wav
+781626904 8275924 marathon.wav
+END
+
 # A long race: 400 seconds, at 192,000 bytes a second.
 "$PROGRAM" "2000 m of feather grass" --head-start 1h > report
 grep -q "The wind wins at 400.0 s" report
