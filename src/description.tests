@@ -4,6 +4,16 @@ fn understood(description: Str) -> Text {
   parse(description).map(patch => patch.label()).join(", ")
 }
 
+// Returns the message that a description is refused with, or else how it was read.
+fn refusal(description: Str) -> Text {
+  "read as {understood(description)}" catch mistake { mistake.message() }
+}
+
+fn is_refused_as_stray(description: Str, word: Str) -> Bool {
+  message = refusal(description)
+  message.starts_with("\"{word}\"") and message.contains("as in \"tall dry reeds in bands\"")
+}
+
 test "the spec's own words are a description" {
   expect understood("feather grass, wormwood, reed beds and salt flats")
     == "24 m of feather grass, 24 m of wormwood, 24 m of reeds, 6 m of salt flat"
@@ -46,6 +56,20 @@ test "mistakes are refused" {
   expect parse("tall short reeds") fails :clash("short")
   expect parse("reeds, tall") fails :unfinished
   expect parse(each("tall salt", "salt reeds", "salt in bands")) fails :growth_on_salt
+}
+
+test "words that could go with either of two patches are refused" {
+  expect is_refused_as_stray("reeds with bands, wormwood", "bands")
+  expect is_refused_as_stray("feather grass, 30 m long, a hollow, reeds", "30")
+  expect is_refused_as_stray("reeds, tall and dry, then a hollow", "tall")
+  expect is_refused_as_stray("a hollow 10 m. wide, reeds", "wide")
+}
+
+test "words go to the next patch at the start, or after \"then\"" {
+  expect understood("Tall, dry reeds, then thin, dry wormwood, 10 m. of dry reeds in bands")
+    == "24 m of tall dry reeds, 24 m of thin dry wormwood, 10 m of dry reeds in bands"
+  expect understood("reeds, {each("30 m.", "30m.", "30 M.\n")} of wormwood")
+    == "24 m of reeds, 30 m of wormwood"
 }
 
 test "a length is whole metres, and the race has to fit in a WAV file" {
