@@ -94,6 +94,28 @@ test "no patch is lost or changed, whatever is put between them" (plots: Plots) 
   expect parse(patches.map(patch => patch.label()).join(between)) == patches
 }
 
+fn labels(patches: [Patch]) -> Text { patches.map(patch => patch.label()).join(", ") }
+
+test "a word that's set apart joins the next patch only if it can't mean the one before" (
+  plots: Plots,
+  place: u8,
+) {
+  patches = patches_of(plots)
+  at = Int(place) % (patches.size + 1)
+  word = each("tall", "sparse", "dry", "bands", "long", "9m")
+  before = each(", ", "; ", ". ", " and ", " with ", " then ", ", then ", ". Then, ", ", and a ")
+  after = each(", ", ". ", " and ", " then ", ", thin and ")
+
+  description = "{labels(patches[..at])}{if at > 0 { before } else { "" }}{word}{after}reeds, "
+    + labels(patches[at..])
+  if at == 0 or before.lower_ascii().contains("then") {
+    meant = parse("{word} {if after.contains("thin") { "thin" } else { "" }} reeds")
+    expect parse(description) == patches[..at] + meant + patches[at..]
+  } else {
+    expect is_refused_as_stray(description, word)
+  }
+}
+
 test "a number is a length only if metres come straight after it" (patch: Patch, place: u8) {
   // The label's own "30 m of" is left out, and the number is put anywhere among the other words.
   words = patch.label().words().map(word => "{word}")[3..]
