@@ -1,9 +1,9 @@
 # Notes
 
 ## Open questions about the spec
-- **Which patch gets the words after a comma or "with"?** The next one that names ground, so that
-  "tall, dry reeds" is one patch. But then "reeds with bands, wormwood" bands the wormwood, and
-  "reeds, tall and dry, then a hollow" dries the hollow. Such words could be refused instead.
+- **Should "a hollow of 10 m. of reeds" be one patch?** The dot in "m. of" is no separator, but this
+  used to be two patches, and a description may not change its sound (rule 9). So it's refused, as is
+  any "m. of" that stands between a patch's ground and more of its words.
 - **Should a missing comma be refused?** Only words that clash are. "A hollow of reeds" has to be
   one patch, and so "feather grass a hollow" is one too, even with a line break in it. The story
   begins with the land as it was read.
@@ -41,6 +41,7 @@
 - The head start counts in whole milliseconds. It's at most 7 hours, which outlasts any race.
 - An unknown word is refused and not skipped, and so are two that clash, such as "tall short".
 - A number needs "m" or "metres" after it, so "2 hollows" and "1,200 m" are refused.
+- Only the dot in "m. of" or "30m. of" is no separator. The one in "10 m. wide" or "metres. of" is.
 - Every recording is brought to the same peak, so loudness can't be compared between files.
 - The file is 16-bit, at 48 kHz, and replaces any file of that name. A mistake in the command exits
   with 2, and a failure to save exits with 1. Neither prints a result. The file can't be a pipe.

@@ -26,6 +26,24 @@ test "the story has the land, each change of lead and the result" {
     """
 }
 
+test "the story lists each patch with the words that were set before it" {
+  words = "Tall, dry reeds, then thin, dry wormwood, 10 m. of dry reeds in bands"
+  expect told(words, ms(1000)) == """
+    The land, from left to right:
+          0 m  24 m of tall dry reeds
+         24 m  24 m of thin dry wormwood
+         48 m  10 m of dry reeds in bands
+
+    The race:
+        0.0 s     0 m  The gust sets off.
+        1.0 s     0 m  The fire is lit.
+        3.5 s    18 m  An ember leaps 8 m and steals the lead.
+
+    The fire wins at 9.4 s, by 16.0 m.
+
+    """
+}
+
 test "a fire that dies at the salt is told in its turn" {
   expect told("10 m of dry sedge, 5 m of dry sedge, 30 m of salt", ms(100)) == """
     The land, from left to right:

@@ -6,6 +6,8 @@ pub type Mistake =
   | unknown_word(Text)
   | bad_length(Text)
   | clash(Text)
+  | stray(Text)
+  | unclear_dot
   | unfinished
   | growth_on_salt
   | too_long
@@ -17,6 +19,10 @@ pub fn Mistake.message(self) -> Text {
     :bad_length(word) => "\"{word}\" isn't a length. Give whole metres from 1 to {max_metres}, "
       + "as in \"1200 m of reeds\""
     :clash(word) => "\"{word}\" clashes with an earlier word. Put a comma between two patches"
+    :stray(word) => "\"{word}\" is set apart from any ground. Put it with its ground, "
+      + "as in \"tall dry reeds in bands\""
+    :unclear_dot => "the dot in \"m. of\" might end a patch. Leave it out, "
+      + "or put a comma between two patches"
     :unfinished => "the last patch needs feather grass, wormwood, reeds, a hollow or a salt flat"
     :growth_on_salt => "nothing grows on a salt flat. Put a comma between two patches"
     :too_long => "a WAV file can't hold a race of more than {max_metres} m"
@@ -40,8 +46,17 @@ type Meaning =
   | extent(Extent)
   | metres(Metres)
   | unit
+  | unit_dot  // This is the dot in "m. of", which is no separator.
   | separator
   | filler
+
+fn Meaning.is_ground(self) -> Bool { self is :plant(_) | :grass | :hollow | :salt }
+
+fn Meaning.is_detail(self) -> Bool {
+  self is :bands | :stature(_) | :density(_) | :moisture(_) | :extent(_) | :metres(_)
+}
+
+data Word { text: Text, meaning: Meaning }
 
 fn meaning_of(word: Str) -> Meaning? {
   match word {
@@ -88,7 +103,21 @@ fn set_once<T: Equal + Plain>(edit slot: T?, value: T, word: Str) {
   slot = value
 }
 
-fn Phrase.names_ground(self) -> Bool { @plant is not none or @says_grass or @is_hollow or @is_salt }
+fn Phrase.add(edit self, word: Word) {
+  match word.meaning {
+    :plant(plant) => set_once(edit @plant, plant, word.text)
+    :grass => @says_grass = true
+    :hollow => @is_hollow = true
+    :salt => @is_salt = true
+    :bands => @is_banded = true
+    :stature(stature) => set_once(edit @stature, stature, word.text)
+    :density(density) => set_once(edit @density, density, word.text)
+    :moisture(moisture) => set_once(edit @moisture, moisture, word.text)
+    :extent(extent) => set_once(edit @extent, extent, word.text)
+    :metres(metres) => set_once(edit @metres, metres, word.text)
+    :unit | :unit_dot | :separator | :filler => {}
+  }
+}
 
 fn Phrase.ground(self) -> Ground {
   if @is_salt {
@@ -121,41 +150,68 @@ fn parse_metres(word: Str, next_word: Str) -> Metres {
   Metres.of(number) else fail Mistake.bad_length(word)
 }
 
+// Each comma and each dot is a word of its own, and the last word is always a comma.
+fn read_words(description: Str) -> List<Word> {
+  spaced = "{description},".lower_ascii().replace(";", ",").replace(",", " , ")
+  spellings = spaced.words().list()
+  var words = List<Word>()
+  for at, spelling in spellings {
+    text = spelling.trim_suffix(".")
+    meaning = if text.bytes.any(byte => byte.is_digit()) {
+      Meaning.metres(parse_metres(text, spellings[at + 1].trim_suffix(".")))
+    } else {
+      meaning_of(text) else fail Mistake.unknown_word(spelling)
+    }
+
+    words.push(Word { text, meaning })
+    if spelling.ends_with(".") {
+      is_unit_dot = text.ends_with("m") and spellings[at + 1].trim_suffix(".") == "of"
+      words.push(Word { text: ".", meaning: if is_unit_dot { :unit_dot } else { :separator } })
+    }
+  }
+
+  words
+}
+
+// A clause is the words between two separators.
+fn names_ground(clause: [Word]) -> Bool { clause.any(word => word.meaning.is_ground()) }
+
+// In "a hollow of 10 m. of reeds", the dot decides whether there's one patch or two.
+fn has_unclear_dot(clause: [Word]) -> Bool {
+  ground = clause.find_where(word => word.meaning.is_ground()) else return false
+  dot = clause[ground..].find_where(word => word.meaning is :unit_dot) else return false
+  clause[ground + dot..].any(word => word.meaning.is_ground() or word.meaning.is_detail())
+}
+
 pub fn parse(description: Str) -> List<Patch> {
   claim if succeeds {
     result.size > 0 and steppe.total_metres(result) <= max_metres
   }
 
-  // The last comma ends the last patch, and gives every number a word after it.
-  spaced = "{description},".lower_ascii().replace(";", ",").replace(",", " , ")
-  spellings = spaced.words().list()
-  var patches = List<Patch>(), phrase = Phrase {}
-  for at, spelling in spellings {
-    word = spelling.trim_suffix(".")
-    meaning = if word.bytes.any(byte => byte.is_digit()) {
-      Meaning.metres(parse_metres(word, spellings[at + 1].trim_suffix(".")))
-    } else {
-      meaning_of(word) else fail Mistake.unknown_word(spelling)
+  words = read_words(description)
+  var patches = List<Patch>(), phrase = Phrase {}, start = 0
+
+  // At the start or after "then", a detail can only mean the next patch, as in "tall, dry reeds".
+  var points_ahead = true
+  for end, separator in words {
+    if separator.meaning is not :separator { continue }
+    clause = words[start..end]
+    start = end + 1
+
+    if not points_ahead and not names_ground(clause) {
+      if clause.first_where(word => word.meaning.is_detail()) is some(stray) {
+        fail Mistake.stray(stray.text)
+      }
     }
 
-    match meaning {
-      :plant(plant) => set_once(edit phrase.plant, plant, word)
-      :grass => phrase.says_grass = true
-      :hollow => phrase.is_hollow = true
-      :salt => phrase.is_salt = true
-      :bands => phrase.is_banded = true
-      :stature(stature) => set_once(edit phrase.stature, stature, word)
-      :density(density) => set_once(edit phrase.density, density, word)
-      :moisture(moisture) => set_once(edit phrase.moisture, moisture, word)
-      :extent(extent) => set_once(edit phrase.extent, extent, word)
-      :metres(metres) => set_once(edit phrase.metres, metres, word)
-      :unit | :separator | :filler => {}
-    }
-
-    // "tall, dry reeds" is one patch, because "tall" names no ground.
-    if (meaning is :separator or spelling.ends_with(".")) and phrase.names_ground() {
+    if has_unclear_dot(clause) { fail Mistake.unclear_dot }
+    for word in clause { phrase.add(word) }
+    if names_ground(clause) {
       patches.push(replace(edit phrase, Phrase {}).patch())
+      points_ahead = false
     }
+
+    if separator.text == "then" { points_ahead = true }
   }
 
   if phrase != Phrase {} { fail Mistake.unfinished }

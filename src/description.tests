@@ -1,8 +1,7 @@
 import ./fixtures { Plots, patches_of }
 
-fn understood(description: Str) -> Text {
-  parse(description).map(patch => patch.label()).join(", ")
-}
+fn labels(patches: [Patch]) -> Text { patches.map(patch => patch.label()).join(", ") }
+fn understood(description: Str) -> Text { labels(parse(description)) }
 
 // Returns the message that a description is refused with, or else how it was read.
 fn refusal(description: Str) -> Text {
@@ -54,7 +53,8 @@ test "mistakes are refused" {
   expect parse("tall cactus") fails :unknown_word("cactus")
   expect parse("reeds wormwood") fails :clash("wormwood")
   expect parse("tall short reeds") fails :clash("short")
-  expect parse("reeds, tall") fails :unfinished
+  expect parse("reeds, tall") fails :stray("tall")
+  expect parse(each("tall", "reeds, then tall")) fails :unfinished
   expect parse(each("tall salt", "salt reeds", "salt in bands")) fails :growth_on_salt
 }
 
@@ -70,6 +70,20 @@ test "words go to the next patch at the start, or after \"then\"" {
     == "24 m of tall dry reeds, 24 m of thin dry wormwood, 10 m of dry reeds in bands"
   expect understood("reeds, {each("30 m.", "30m.", "30 M.\n")} of wormwood")
     == "24 m of reeds, 30 m of wormwood"
+}
+
+test "the first stray word is quoted, even if it also clashes" {
+  expect parse("reeds, tall{each(" short,", ", short", ", dry,")} salt") fails :stray("tall")
+}
+
+test "a \"then\" counts only until the next patch" {
+  expect parse("reeds then sedge, tall, wormwood") fails :stray("tall")
+}
+
+test "the dot in \"m. of\" is refused where it could split a patch" {
+  expect parse(each("reeds 30 m. of wormwood", "a hollow of 10m. of reeds")) fails :unclear_dot
+  expect parse("reeds 30 m. of bands, wormwood") fails :unclear_dot
+  expect understood("reeds 30 m. of, wormwood") == "30 m of reeds, 24 m of wormwood"
 }
 
 test "a length is whole metres, and the race has to fit in a WAV file" {
@@ -93,8 +107,6 @@ test "no patch is lost or changed, whatever is put between them" (plots: Plots) 
   between = each(",", ", ", "; ", ". ", ".\n", " and ", " with ", ", then ", ". Then ")
   expect parse(patches.map(patch => patch.label()).join(between)) == patches
 }
-
-fn labels(patches: [Patch]) -> Text { patches.map(patch => patch.label()).join(", ") }
 
 test "a word that's set apart joins the next patch only if it can't mean the one before" (
   plots: Plots,

@@ -1,5 +1,5 @@
 // These tests run the real main on a simulated machine.
-import server/scenarios { CommandResult, read_file_bytes, run_command }
+import server/scenarios { CommandResult, read_file_bytes, run_command, write_file }
 
 fn with_tool(scene: fn()) { scenarios.run(main, autostart: false, scene) }
 
@@ -42,6 +42,24 @@ test "an unknown word is named, and the help lists the known ones" with scenario
     }
 
     expect run_command("--help").stdout.contains("wormwood")
+  })
+}
+
+// Checks that the command is a mistake that prints `hint`, and neither writes nor replaces a file.
+fn expect_refused(command: Str, hint: Str) {
+  write_file("kept.wav", "an earlier race")
+  for outcome in [run_command(command), run_command("{command} -o kept.wav")] {
+    expect outcome.exit_code == 2 and outcome.stdout == "" and outcome.stderr.contains(hint)
+  }
+
+  expect read_file_bytes("race.wav") is none
+  expect read_file_bytes("kept.wav") is some(file) and file == "an earlier race".bytes
+}
+
+test "a stray word is a mistake, and nothing is raced" with scenarios {
+  with_tool(() => {
+    expect_refused("'reeds with bands, wormwood'", "\"bands\" is set apart")
+    expect_refused("'feather grass, 30 m long, a hollow, reeds'", "\"30\" is set apart")
   })
 }
 
