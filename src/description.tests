@@ -13,6 +13,10 @@ fn is_refused_as_stray(description: Str, word: Str) -> Bool {
   message.starts_with("\"{word}\"") and message.contains("as in \"tall dry reeds in bands\"")
 }
 
+fn asks_for_a_comma(description: Str) -> Bool {
+  refusal(description).contains("Put a comma between two patches")
+}
+
 test "the spec's own words are a description" {
   expect understood("feather grass, wormwood, reed beds and salt flats")
     == "24 m of feather grass, 24 m of wormwood, 24 m of reeds, 6 m of salt flat"
@@ -84,6 +88,17 @@ test "the dot in \"m. of\" is refused where it could split a patch" {
   expect parse(each("reeds 30 m. of wormwood", "a hollow of 10m. of reeds")) fails :unclear_dot
   expect parse("reeds 30 m. of bands, wormwood") fails :unclear_dot
   expect understood("reeds 30 m. of, wormwood") == "30 m of reeds, 24 m of wormwood"
+}
+
+test "a patch names its ground only once" {
+  expect asks_for_a_comma(
+    each(
+      "dry feather grass a hollow",
+      "dry feather grass\na hollow",
+      "tall reeds dry reeds",
+      "grass wormwood",
+    )
+  )
 }
 
 test "a length is whole metres, and the race has to fit in a WAV file" {

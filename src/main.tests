@@ -63,6 +63,41 @@ test "a stray word is a mistake, and nothing is raced" with scenarios {
   })
 }
 
+test "neither a new argument nor a new line stands for a comma" with scenarios {
+  with_tool(() => {
+    expect_refused("'dry feather grass' 'a hollow'", "Put a comma between two patches")
+    expect_refused("'tall reeds\ndry reeds'", "Put a comma between two patches")
+  })
+}
+
+test "a patch can run over a line break, and a hollow can have a plant" with scenarios {
+  with_tool(() => {
+    arguments = "'dry feather\ngrass, reeds in a narrow hollow,' "
+      + "'dry reed grass, a hollow of tall wormwood' --head-start 300ms"
+    expect run_command(arguments) == CommandResult {
+      exit_code: 0,
+      stdout: """
+        The land, from left to right:
+              0 m  24 m of dry feather grass
+             24 m  3 m of damp reeds
+             27 m  24 m of dry reeds
+             51 m  6 m of tall damp wormwood
+
+        The race:
+            0.0 s     0 m  The gust sets off.
+            0.3 s     0 m  The fire is lit.
+            2.0 s    11 m  An ember leaps 3 m and steals the lead.
+            5.1 s    25 m  Damp ground stalls the flames, and the hiss bursts out in front.
+           10.5 s    47 m  The flames run the gust down, and it loses its voice.
+           11.6 s    51 m  Damp ground stalls the flames, and the hiss bursts out in front.
+
+        The wind wins at 12.7 s, by 4.0 m.
+
+        """,
+    }
+  })
+}
+
 test "the courses can be listed, but not raced along with other land" with scenarios {
   with_tool(() => {
     expect run_command("--list").stdout.contains("gallop: ")
