@@ -14,7 +14,7 @@ fn is_refused_as_stray(description: Str, word: Str) -> Bool {
 }
 
 fn asks_for_a_comma(description: Str) -> Bool {
-  refusal(description).contains("Put a comma between two patches")
+  refusal(description).lower_ascii().contains("put a comma between two patches")
 }
 
 test "the spec's own words are a description" {
@@ -91,14 +91,8 @@ test "the dot in \"m. of\" is refused where it could split a patch" {
 }
 
 test "a patch names its ground only once" {
-  expect asks_for_a_comma(
-    each(
-      "dry feather grass a hollow",
-      "dry feather grass\na hollow",
-      "tall reeds dry reeds",
-      "grass wormwood",
-    )
-  )
+  expect asks_for_a_comma(each("dry feather grass a hollow", "dry feather grass\na hollow"))
+  expect asks_for_a_comma(each("tall reeds dry reeds", "grass wormwood"))
 }
 
 test "a length is whole metres, and the race has to fit in a WAV file" {
@@ -140,6 +134,44 @@ test "a word that's set apart joins the next patch only if it can't mean the one
     expect parse(description) == patches[..at] + meant + patches[at..]
   } else {
     expect is_refused_as_stray(description, word)
+  }
+}
+
+const plants: List<Text> = ["feather grass", "feather", "grass", "reed grass", "reed beds", "sedge"]
+
+test "two patches with no comma between them are refused, however they're worded" {
+  grounds = plants + ["hollow", "salt flat", "hollow of wormwood", "wormwood in a hollow"]
+  first = each(grounds)
+  second = each(grounds)
+  for ending in ["", " in bands", " 9 m"] {
+    for opening in ["", "a ", "dry ", "9 m of ", "9 m. of "] {
+      // "Grass" straight after a plant is part of its name.
+      is_one_name = ["feather", "sedge", "hollow of wormwood"].has("{first}{ending}")
+        and "{opening}{second}" == "grass"
+      expect asks_for_a_comma("{first}{ending} {opening}{second}") == not is_one_name
+    }
+  }
+}
+
+fn expect_shared_if(is_shared: Bool, description: Str, plant: Str) {
+  if is_shared {
+    expect parse(description) == parse("6 m of damp {plant}")
+  } else {
+    expect asks_for_a_comma(description)
+  }
+}
+
+test "a hollow and a plant share a patch only by \"hollow of\" or \"in a\"" {
+  plant = each(plants)
+  links = ["", "of ", "in ", "a ", "an ", "the ", "damp "]
+  for first in links {
+    for second in links {
+      for third in links {
+        between = " {first}{second}{third}"
+        expect_shared_if(between.starts_with(" of "), "hollow{between}{plant}", plant)
+        expect_shared_if(between.contains(" in a "), "{plant}{between}hollow", plant)
+      }
+    }
   }
 }
 
