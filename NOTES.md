@@ -4,9 +4,6 @@
 - **Should "a hollow of 10 m. of reeds" be one patch?** The dot in "m. of" is no separator, but this
   used to be two patches, and a description may not change its sound (rule 9). So it's refused, as is
   any "m. of" that stands between a patch's ground and more of its words.
-- **Should a missing comma be refused?** Only words that clash are. "A hollow of reeds" has to be
-  one patch, and so "feather grass a hollow" is one too, even with a line break in it. The story
-  begins with the land as it was read.
 - **Should the story say who leads when there's no head start?** The fire has the lead as it's lit,
   so dry grass may give no hiss at all, and no line says why. It could say so as the fire is lit.
 
@@ -42,6 +39,9 @@
 - An unknown word is refused and not skipped, and so are two that clash, such as "tall short".
 - A number needs "m" or "metres" after it, so "2 hollows" and "1,200 m" are refused.
 - Only the dot in "m. of" or "30m. of" is no separator. The one in "10 m. wide" or "metres. of" is.
+- "Grass" alone is feather grass, so "a hollow of grass" is one patch and "grass grass" is refused.
+- "Hollow of" and "in a" have to be those words, side by side. "Reeds in the hollow" and "reeds in
+  an 8 m hollow" are refused.
 - Every recording is brought to the same peak, so loudness can't be compared between files.
 - The file is 16-bit, at 48 kHz, and replaces any file of that name. A mistake in the command exits
   with 2, and a failure to save exits with 1. Neither prints a result. The file can't be a pipe.

@@ -8,6 +8,7 @@ pub type Mistake =
   | clash(Text)
   | stray(Text)
   | unclear_dot
+  | second_ground(Text)
   | unfinished
   | growth_on_salt
   | too_long
@@ -23,6 +24,7 @@ pub fn Mistake.message(self) -> Text {
       + "as in \"tall dry reeds in bands\""
     :unclear_dot => "the dot in \"m. of\" might end a patch. Leave it out, "
       + "or put a comma between two patches"
+    :second_ground(word) => "\"{word}\" names more ground. Put a comma between two patches"
     :unfinished => "the last patch needs feather grass, wormwood, reeds, a hollow or a salt flat"
     :growth_on_salt => "nothing grows on a salt flat. Put a comma between two patches"
     :too_long => "a WAV file can't hold a race of more than {max_metres} m"
@@ -183,6 +185,28 @@ fn has_unclear_dot(clause: [Word]) -> Bool {
   clause[ground + dot..].any(word => word.meaning.is_ground() or word.meaning.is_detail())
 }
 
+// Whether the words from one naming to the next are like "hollow of reeds" or "reeds in a hollow".
+fn is_planted_hollow(span: [Word]) -> Bool {
+  match (span[0].meaning, span[span.size - 1].meaning) {
+    (:hollow, :plant(_) | :grass) => span[1].text == "of"
+    (:plant(_) | :grass, :hollow) => span.map(word => word.text).join(" ").contains(" in a ")
+    else => false
+  }
+}
+
+// Returns the word that names a second piece of ground, if there is one.
+fn second_ground(clause: [Word]) -> Text? {
+  var namings = List<Int>()
+  for at, word in clause {
+    ends_a_name = word.meaning is :grass and at > 0 and clause[at - 1].meaning is :plant(_)
+    if word.meaning.is_ground() and not ends_a_name { namings.push(at) }
+  }
+
+  [first, second, ..] = namings else return none
+  extra = if is_planted_hollow(clause[first..=second]) { try namings.get(2) } else { second }
+  clause[extra].text
+}
+
 pub fn parse(description: Str) -> List<Patch> {
   claim if succeeds {
     result.size > 0 and steppe.total_metres(result) <= max_metres
@@ -208,6 +232,7 @@ pub fn parse(description: Str) -> List<Patch> {
     for word in clause { phrase.add(word) }
     if names_ground(clause) {
       patches.push(replace(edit phrase, Phrase {}).patch())
+      if second_ground(clause) is some(word) { fail Mistake.second_ground(word) }
       points_ahead = false
     }
 

@@ -93,6 +93,8 @@ test "the dot in \"m. of\" is refused where it could split a patch" {
 test "a patch names its ground only once" {
   expect asks_for_a_comma(each("dry feather grass a hollow", "dry feather grass\na hollow"))
   expect asks_for_a_comma(each("tall reeds dry reeds", "grass wormwood"))
+  expect parse("a hollow of reed grass in a hollow") fails :second_ground("hollow")
+  expect parse("reeds in a hollow of reeds") fails :second_ground("reeds")
 }
 
 test "a length is whole metres, and the race has to fit in a WAV file" {
@@ -182,7 +184,12 @@ test "a number is a length only if metres come straight after it" (patch: Patch,
   around = (words[..at].join(" "), words[at..].join(" "))
 
   unit = each("m", " m", " metre", " metres", " meter", " Meters")
-  expect parse("{around.0} {patch.metres}{unit} {around.1}") == [patch]
+  description = "{around.0} {patch.metres}{unit} {around.1}"
+  if around.1.starts_with("grass") {
+    expect parse(description) fails :second_ground("grass")  // It's been parted from "feather".
+  } else {
+    expect parse(description) == [patch]
+  }
 
   no_unit = each("", ",", ".", ",500 m", " 500 m", " of m")
   expect parse("{around.0} {patch.metres}{no_unit} {around.1}") fails :bad_length(_)
