@@ -68,6 +68,39 @@ test "the story says what became of a fire that didn't finish" {
   expect told("salt, reeds", 0).contains("before the fire ever takes hold")
 }
 
+test "with no head start, the fire is said to lead as it's lit" {
+  expect told("feather grass", 0) == """
+    The land, from left to right:
+          0 m  24 m of feather grass
+
+    The race:
+        0.0 s     0 m  The gust sets off.
+        0.0 s     0 m  The fire is lit, and takes the lead.
+        0.0 s     0 m  The gust outruns the flames, and the hiss bursts out in front.
+        2.0 s    11 m  An ember leaps 3 m and steals the lead.
+
+    The fire wins at 4.8 s, by 0.2 m.
+
+    """
+  expect told("dry feather grass", 0).contains("The fire is lit, and takes the lead.")
+  expect not told("salt, dry feather grass", 0).contains("The fire is lit")
+}
+
+test "with the least head start, the gust leads first" {
+  expect told("dry feather grass", ms(1)) == """
+    The land, from left to right:
+          0 m  24 m of dry feather grass
+
+    The race:
+        0.0 s     0 m  The gust sets off.
+        0.0 s     0 m  The fire is lit.
+        0.0 s     0 m  The flames run the gust down, and it loses its voice.
+
+    The fire wins at 3.9 s, by 4.3 m.
+
+    """
+}
+
 test "a gust that gets ahead after the last stalk isn't said to hiss" {
   story = told("dry feather grass, 1 m of hollow in bands, 30 m of salt", ms(400))
   expect story.contains("5.0 s    25 m  Damp ground stalls the flames")
