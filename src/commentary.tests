@@ -130,7 +130,7 @@ test "a win by the fire is measured back to where the gust was" {
 
 // A judge who watches the arrivals in the order that they happen, and knows nothing of `leads`.
 data Arrival { time: Int, spot: Int, runner: Runner }
-data Judgement { changes: List<Arrival>, finish: Arrival, loser_front: Int? }
+data Judgement { start: Arrival, changes: List<Arrival>, finish: Arrival, loser_front: Int? }
 
 fn judge(race: Race) -> Judgement {
   var arrivals = List<Arrival>()
@@ -149,7 +149,12 @@ fn judge(race: Race) -> Judgement {
   }
 
   losers = arrivals.filter(arrival => arrival.runner != front.runner and arrival.time <= front.time)
-  Judgement { changes, finish: front, loser_front: losers.map(arrival => arrival.spot).max() }
+  Judgement {
+    start: arrivals[0],
+    changes,
+    finish: front,
+    loser_front: losers.map(arrival => arrival.spot).max(),
+  }
 }
 
 // Whether a printed number is `count / per_unit`, rounded to the nearest `step`.
@@ -182,9 +187,25 @@ fn is_hiss_heard(race: Race, start: Int, end: Int) -> Bool {
   false
 }
 
+// Who a reader takes to be leading after this line, or none if it doesn't say.
+fn leader_after(line: Str) -> Runner? {
+  if ["the lead", "loses its voice"].any(cue => line.contains(cue)) { return :fire }
+  if ["sets off", "in front", "slips ahead"].any(cue => line.contains(cue)) { return :wind }
+  none
+}
+
+// A reader has to meet each of the judge's leaders in turn, from the first moment on.
+fn expect_every_leader_told(lines: [Str], judged: Judgement) {
+  var leaders = ([judged.start] + judged.changes).map(arrival => arrival.runner)
+  if judged.start.runner is :fire { leaders.insert(0, :wind) }  // The gust sets off all the same.
+  expect lines.filter_map(line => leader_after(line)) == leaders
+}
+
 fn expect_a_true_story(race: Race) {
   judged = judge(race)
   lines = tell([], race).lines()
+  expect_every_leader_told(lines, judged)
+
   changes = lines.filter(line => ["ember", "flames", "slips ahead"].any(cue => line.contains(cue)))
   expect changes.size == judged.changes.size
   for index, change in judged.changes {
@@ -230,6 +251,10 @@ test "a course's story agrees with a judge" {
 
 test "any land's story agrees with a judge" (plots: Plots, seed: Int, head_start: u16) {
   expect_a_true_story(race.run(land.plant(patches_of(plots), seed), head_start))
+}
+
+test "any land's story with no head start agrees with a judge" (plots: Plots, seed: Int) {
+  expect_a_true_story(race.run(land.plant(patches_of(plots), seed), 0))
 }
 
 test "any sketch's story agrees with a judge" (sketch: List<Sketch>, head_start: u16) {
