@@ -4,8 +4,6 @@
 - **Should "a hollow of 10 m. of reeds" be one patch?** The dot in "m. of" is no separator, but this
   used to be two patches, and a description may not change its sound (rule 9). So it's refused, as is
   any "m. of" that stands between a patch's ground and more of its words.
-- **Should the story say who leads when there's no head start?** The fire has the lead as it's lit,
-  so dry grass may give no hiss at all, and no line says why. It could say so as the fire is lit.
 
 ## Rules that must always hold
 1. I never hear the wind while the fire is ahead, and I do hear it when it leads through grass.
@@ -29,6 +27,8 @@
 - A dead heat goes to the fire.
 - The hiss isn't turned up over bands, since it has the gaps between the beats to itself.
 - The gust and the fire both start at the left edge. A fire that's lit on salt never takes.
+- The gust leads from when it sets off. But with no head start, on land that doesn't begin with
+  salt, the story says "The fire is lit, and takes the lead."
 - The story says that the hiss bursts out only if the gust comes to a stalk before it loses that
   lead or runs onto salt.
 - Fire only moves to the right. It crosses salt only as an ember, and the last three stalks before

@@ -55,11 +55,17 @@ fn fire_front(race: Race) -> Int? {
 
 fn events(race: Race) -> List<Event> {
   var told: List<Event> = [Event { time: 0, spot: 0, words: "The gust sets off." }]
+  leads = race.leads()
   if race.fire[0] is some(time) {
-    told.push(Event { time, spot: 0, words: "The fire is lit." })
+    words = match leads[0].runner {
+      :wind => "The fire is lit."
+      :fire => "The fire is lit, and takes the lead."
+    }
+
+    told.push(Event { time, spot: 0, words })
   }
 
-  for lead in race.leads()[1..] {
+  for lead in leads[1..] {
     told.push(Event { time: lead.since, spot: lead.seized, words: change_of_lead(race, lead) })
   }
 
