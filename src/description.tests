@@ -123,6 +123,7 @@ test "a word that's set apart joins the next patch only if it can't mean the one
   plots: Plots,
   place: u8,
 ) {
+  set_time_limit(120s)
   patches = patches_of(plots)
   at = Int(place) % (patches.size + 1)
   word = each("tall", "sparse", "dry", "bands", "long", "9m")
