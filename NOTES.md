@@ -2,8 +2,10 @@
 
 ## Open questions about the spec
 - **Should "a hollow of 10 m. of reeds" be one patch?** The dot in "m. of" is no separator, but this
-  used to be two patches, and a description may not change its sound (rule 9). So it's refused, as is
-  any "m. of" that stands between a patch's ground and more of its words.
+  used to be two patches, and a description may not change its sound (rule 9). So it's refused, as
+  is any "m. of" that stands between a patch's ground and more of its words.
+- **Should a word that changes nothing be refused, under rule 7?** "A damp salt flat" is plain salt,
+  and "narrow" or "wide" does nothing beside a length in metres. Both are accepted.
 
 ## Rules that must always hold
 1. I never hear the wind while the fire is ahead, and I do hear it when it leads through grass.
