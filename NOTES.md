@@ -1,11 +1,7 @@
 # Notes
 
 ## Open questions about the spec
-- **Should "a hollow of 10 m. of reeds" be one patch?** The dot in "m. of" is no separator, but this
-  used to be two patches, and a description may not change its sound (rule 9). So it's refused, as
-  is any "m. of" that stands between a patch's ground and more of its words.
-- **Should a word that changes nothing be refused, under rule 7?** "A damp salt flat" is plain salt,
-  and "narrow" or "wide" does nothing beside a length in metres. Both are accepted.
+None.
 
 ## Rules that must always hold
 1. I never hear the wind while the fire is ahead, and I do hear it when it leads through grass.
@@ -19,6 +15,9 @@
 8. From the story alone, I can tell who leads at every moment.
 9. A description that's still accepted, and each ready-made course, goes on saving the same sound,
    byte for byte.
+10. The options on a line that `--find` lists, on the same land without `--find`, give the result on
+    that line. The first line's give the same story and the same sound, byte for byte.
+11. No race that `--find` tried, with the winner that I asked for, ranks above the one that's saved.
 
 ## Other rules
 - The leader is whoever got first to the farthest spot that either has reached. An ember counts
@@ -41,9 +40,23 @@
 - An unknown word is refused and not skipped, and so are two that clash, such as "tall short".
 - A number needs "m" or "metres" after it, so "2 hollows" and "1,200 m" are refused.
 - Only the dot in "m. of" or "30m. of" is no separator. The one in "10 m. wide" or "metres. of" is.
+- An "m. of" that stands between a patch's ground and more of its words is refused, as in "a hollow
+  of 10 m. of reeds".
+- A word that changes nothing is accepted. "A damp salt flat" is plain salt, and "narrow" or "wide"
+  does nothing beside a length in metres.
 - "Grass" alone is feather grass, so "a hollow of grass" is one patch and "grass grass" is refused.
 - "Hollow of" and "in a" have to be those words, side by side. "Reeds in the hollow" and "reeds in
   an 8 m hollow" are refused.
 - Every recording is brought to the same peak, so loudness can't be compared between files.
 - The file is 16-bit, at 48 kHz, and replaces any file of that name. A mistake in the command exits
   with 2, and a failure to save exits with 1. Neither prints a result. The file can't be a pipe.
+- `--find` compares a lead's length and a winning margin before they're rounded for printing. A win
+  "before the fire ever takes hold" has the widest margin of all.
+- Any stalk short of the finish line makes the gust's lead count, even one beyond a salt flat, where
+  the story only says that the gust slips ahead with nothing to rustle.
+- "Races tried" counts every race and each runner's wins, whatever `--winner` says.
+- If the runner that `--winner` names wins none of the races tried, the exit code is 3. `--winner`
+  without `--find` is a mistake. Neither prints a result or touches a file, and a search whose race
+  can't be saved prints no shortlist.
+- `--list` only lists the courses, even beside `--find`.
+- A search of the marathon takes five seconds at most.
