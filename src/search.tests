@@ -1,0 +1,51 @@
+import ./fixtures { Cover, Sketch, ms, planted, sketched }
+
+// Spots that the gust crosses in 10 ms each, and the fire in `fire_ms`.
+fn stretch(spots: Int, fire_ms: Int, cover: Cover = :stalk) -> List<Sketch> {
+  List.filled(spots, Sketch { wind_pace: ms(10), fire_pace: ms(fire_ms), cover })
+}
+
+fn leaders(race: Race) -> List<Runner> { race.leads().map(lead => lead.runner) }
+
+test "the first lead is no turn" {
+  expect count_turns(race.run(sketched(stretch(200, 5)), each(0, ms(5000)))) == 0
+}
+
+test "a lead counts from exactly half a second" {
+  // The fire draws level at the 50th spot.
+  course = sketched(stretch(300, 5))
+  expect race.run(course, ms(250)).leads()[1].since == ms(500)
+  expect count_turns(race.run(course, ms(250))) == 1
+  expect race.run(course, ms(250) - 1).leads()[1].since == ms(500) - 1
+  expect count_turns(race.run(course, ms(250) - 1)) == 0
+}
+
+test "the last lead lasts until the win" {
+  // The fire leads from the 100th spot on.
+  expect count_turns(race.run(sketched(stretch(200, 5)), ms(500))) == 1
+  expect count_turns(race.run(sketched(stretch(199, 5)), ms(500))) == 0
+}
+
+test "a lead that's too short to notice makes no turn, and nor does winning it back" {
+  staged = race.run(sketched(stretch(110, 5) + stretch(200, 20)), ms(500))
+  expect leaders(staged) == [:wind, :fire, :wind] and count_turns(staged) == 0
+}
+
+test "the gust's lead needs a stalk, and the chee grass isn't enough" {
+  bare = stretch(300, 5) + stretch(200, 5, each(Cover.salt, Cover.turf))
+    .map(spot => Sketch { ..spot, fire_pace: ms(100) })
+  staged = race.run(sketched(bare), ms(500))
+  expect leaders(staged) == [:wind, :fire, :wind] and count_turns(staged) == 1
+  expect count_turns(race.run(sketched(bare + stretch(1, 5)), ms(500))) == 2
+}
+
+test "a stalk that the fire gets to first does nothing for the gust's lead" {
+  // The gust leads over the first 100 spots, and the two get to the next together.
+  expect count_turns(race.run(sketched(stretch(100, 5, :turf) + stretch(200, 5)), ms(500))) == 0
+  expect count_turns(race.run(sketched(stretch(99, 5, :turf) + stretch(200, 5)), ms(500))) == 1
+}
+
+test "a gust that slips ahead over salt, and loses the lead there, makes no turn" {
+  staged = race.run(planted("tall dry reeds, 8 m of salt flat, wormwood", 6), ms(1000))
+  expect leaders(staged) == [:wind, :fire, :wind, :fire] and count_turns(staged) == 1
+}
