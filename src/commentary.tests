@@ -1,6 +1,7 @@
 import ./description
 import ./courses { Course }
 import ./fixtures { Plots, Sketch, ms, patches_of, planted, sketched }
+import ./judging { Arrival, Judgement, judge }
 import ./land
 import ./race { Runner }
 import ./score
@@ -126,35 +127,6 @@ test "a win by the fire is measured back to where the gust was" {
   expect verdict(race.run(halfway, 0)) == "The fire wins at 0.6 s, by 3.0 m."
   expect verdict(race.run(halfway, 29_000)) == "The fire wins at 1.2 s, by 0.1 m."
   expect verdict(race.run(halfway, each(29_200, 30_000))).ends_with("s, by a stalk.")
-}
-
-// A judge who watches the arrivals in the order that they happen, and knows nothing of `leads`.
-data Arrival { time: Int, spot: Int, runner: Runner }
-data Judgement { start: Arrival, changes: List<Arrival>, finish: Arrival, loser_front: Int? }
-
-fn judge(race: Race) -> Judgement {
-  var arrivals = List<Arrival>()
-  for spot in 0..=race.course.finish {
-    arrivals.push(Arrival { time: race.wind[spot], spot, runner: :wind })
-    if race.fire[spot] is some(time) { arrivals.push(Arrival { time, spot, runner: :fire }) }
-  }
-
-  // Of two at once, the farther counts, and then the fire.
-  arrivals.sort_by(arrival => (arrival.time, -arrival.spot, arrival.runner is :wind))
-  var front = arrivals[0], changes = List<Arrival>()
-  for arrival in arrivals {
-    if arrival.spot <= front.spot { continue }
-    if arrival.runner != front.runner { changes.push(arrival) }
-    front = arrival
-  }
-
-  losers = arrivals.filter(arrival => arrival.runner != front.runner and arrival.time <= front.time)
-  Judgement {
-    start: arrivals[0],
-    changes,
-    finish: front,
-    loser_front: losers.map(arrival => arrival.spot).max(),
-  }
 }
 
 // Whether a printed number is `count / per_unit`, rounded to the nearest `step`.

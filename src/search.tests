@@ -1,4 +1,6 @@
-import ./fixtures { Cover, Sketch, ms, planted, sketched }
+import ./courses { Course }
+import ./fixtures { Cover, Plots, Sketch, ms, patches_of, planted, sketched }
+import ./judging { judge }
 
 // Spots that the gust crosses in 10 ms each, and the fire in `fire_ms`.
 fn stretch(spots: Int, fire_ms: Int, cover: Cover = :stalk) -> List<Sketch> {
@@ -48,4 +50,38 @@ test "a stalk that the fire gets to first does nothing for the gust's lead" {
 test "a gust that slips ahead over salt, and loses the lead there, makes no turn" {
   staged = race.run(planted("tall dry reeds, 8 m of salt flat, wormwood", 6), ms(1000))
   expect leaders(staged) == [:wind, :fire, :wind, :fire] and count_turns(staged) == 1
+}
+
+// Counts the turns by the judge's times alone.
+fn judged_turns(race: Race) -> Int {
+  judged = judge(race)
+  moments = [judged.start] + judged.changes + [judged.finish]
+  var noticed = List<Runner>()
+  for at in 1..moments.size {
+    (from, until) = (moments[at - 1], moments[at])
+    var is_heard = from.runner is :fire
+    for place, spot in race.course.spots[..race.course.finish] {
+      if spot.stalk is not none and from.time <= race.wind[place] < until.time { is_heard = true }
+    }
+
+    if is_heard and until.time - from.time >= 24_000 { noticed.push(from.runner) }
+  }
+
+  noticed.dedup()
+  max(noticed.size - 1, 0)
+}
+
+test "any land's turns agree with a judge" (plots: Plots, seed: Int, head_start: u16) {
+  staged = race.run(land.plant(patches_of(plots), seed), head_start)
+  expect count_turns(staged) == judged_turns(staged)
+}
+
+test "any sketch's turns agree with a judge" (sketch: List<Sketch>, head_start: u16) {
+  staged = race.run(sketched(sketch), head_start)
+  expect count_turns(staged) == judged_turns(staged)
+}
+
+test "a course's turns agree with a judge" {
+  staged = race.run(planted(each(Course.all).words(), each(1..4)), ms(each(0, 300, 700, 1500)))
+  expect count_turns(staged) == judged_turns(staged)
 }
