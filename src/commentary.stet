@@ -89,7 +89,7 @@ spec fn had_loser_reached(race: Race, spot: Size) -> Bool {
 }
 
 // Returns how many spots short of the line the loser was, or none if it had never started.
-fn winning_gap(race: Race) -> Int? {
+pub fn winning_gap(race: Race) -> Int? {
   spec finish = race.course.finish
   claim if result is some(gap) { 0 <= gap <= finish and had_loser_reached(race, finish - gap) }
   claim every spot in 0..=finish {
@@ -109,7 +109,7 @@ fn margin(race: Race) -> Text {
   if gap * 10 < spots_per_metre { "by a stalk" } else { "by {metres(gap, 1)} m" }
 }
 
-fn verdict(race: Race) -> Text {
+pub fn verdict(race: Race) -> Text {
   claim result.starts_with("The wind wins") == (race.winner is :wind)
   claim result.starts_with("The fire wins") == (race.winner is :fire)
 

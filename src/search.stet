@@ -1,6 +1,11 @@
 // Hunts among seeds and head starts for the race that's most worth hearing.
-import ./land
+import ./commentary
+import ./land { Land }
 import ./race { Lead, Race, Runner }
+import ./steppe { Patch }
+
+const last_seed = 20
+const last_step = 200
 
 // A listener wouldn't notice a lead that's shorter than this many frames.
 const shortest_lead = 500 * land.frames_per_ms
@@ -24,4 +29,51 @@ fn count_turns(race: Race) -> Int {
   }
 
   turns
+}
+
+// One race that was tried. `gap` is its winning margin in spots, or none if the fire never took
+// hold.
+pub data Trial {
+  seed: Int,
+  head_start_ms: Int,
+  winner: Runner,
+  turns: Int,
+  gap: Int?,
+  verdict: Text,
+}
+
+pub fn seeds(given: Int?) -> List<Int> {
+  if given is some(seed) { [seed] } else { List.filled_by(last_seed, at => at + 1) }
+}
+
+// Returns the head starts to try, in milliseconds. `usual` is that of a race with no search.
+pub fn head_starts(given: Duration?, usual: Duration, patches: [Patch]) -> List<Int> {
+  if given is some(head_start) { return [head_start.ms()] }
+  step = steppe.total_metres(patches)
+  var tried = List.filled_by(last_step + 1, steps => steps * step)
+  tried.push_unique(usual.ms())
+  tried
+}
+
+fn try_one(course: Land, seed: Int, head_start_ms: Int) -> Trial {
+  staged = race.run(course, head_start_ms * land.frames_per_ms)
+  Trial {
+    seed,
+    head_start_ms,
+    winner: staged.winner,
+    turns: count_turns(staged),
+    gap: commentary.winning_gap(staged),
+    verdict: commentary.verdict(staged),
+  }
+}
+
+// Races each seed with each head start. No sound is made.
+pub fn try_all(patches: [Patch], seeds: [Int], head_starts_ms: [Int]) -> List<Trial> {
+  var trials = List<Trial>()
+  for seed in seeds {
+    course = land.plant(patches, seed)
+    for head_start_ms in head_starts_ms { trials.push(try_one(course, seed, head_start_ms)) }
+  }
+
+  trials
 }

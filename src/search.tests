@@ -1,4 +1,5 @@
 import ./courses { Course }
+import ./description
 import ./fixtures { Cover, Plots, Sketch, ms, patches_of, planted, sketched }
 import ./judging { judge }
 
@@ -84,4 +85,34 @@ test "any sketch's turns agree with a judge" (sketch: List<Sketch>, head_start: 
 test "a course's turns agree with a judge" {
   staged = race.run(planted(each(Course.all).words(), each(1..4)), ms(each(0, 300, 700, 1500)))
   expect count_turns(staged) == judged_turns(staged)
+}
+
+test "the seeds are 1 to 20, or only the one that's given" {
+  expect seeds(none) == [1, 2, 3, 4, 5, 6, 7, 8, 9, 10, 11, 12, 13, 14, 15, 16, 17, 18, 19, 20]
+  expect seeds(-33) == [-33]
+}
+
+test "the head starts go up by a millisecond for each metre, and the usual one is tried once" {
+  seventy = description.parse("64 m of reeds, a salt flat")
+  tried = head_starts(none, 1s, seventy)
+  expect tried.size == 202 and tried[..3] == [0, 70, 140] and tried[200..] == [14_000, 1000]
+  expect head_starts(none, each(700ms, 14s), seventy) == tried[..201]
+  expect head_starts(none, 14_070ms, seventy) == tried[..201] + [14_070]
+  expect head_starts(20_900us, 1s, seventy) == [20]
+}
+
+test "each seed is tried with each head start" {
+  trials = try_all(description.parse("10 m of dry sedge, a hollow"), [7, 1], [100, 9000])
+  expect trials.map(trial => (trial.seed, trial.head_start_ms))
+    == [(7, 100), (7, 9000), (1, 100), (1, 9000)]
+  expect trials[2] == Trial {
+    seed: 1,
+    head_start_ms: 100,
+    winner: :wind,
+    turns: 2,
+    gap: 214,
+    verdict: "The wind wins at 3.2 s, by 4.3 m.",
+  }
+
+  expect trials[3].gap is none and trials[3].turns == 0
 }
