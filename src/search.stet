@@ -6,6 +6,7 @@ import ./steppe { Patch }
 
 const last_seed = 20
 const last_step = 200
+const most_listed = 3
 
 // A listener wouldn't notice a lead that's shorter than this many frames.
 const shortest_lead = 500 * land.frames_per_ms
@@ -76,4 +77,35 @@ pub fn try_all(patches: [Patch], seeds: [Int], head_starts_ms: [Int]) -> List<Tr
   }
 
   trials
+}
+
+// The better race has the lower key.
+fn Trial.rank(self) -> (Int, Bool, Int, Int, Int) {
+  (-@turns, @gap is none, @gap else 0, @seed, @head_start_ms)
+}
+
+// Returns the best races that `wanted` won, or that either runner did if it's none. They're best
+// first, with only the best of each seed.
+pub fn shortlist(trials: [Trial], wanted: Runner?) -> List<Trial> {
+  var left = trials.filter(trial => wanted is none or wanted == trial.winner)
+  var listed = List<Trial>()
+  while listed.size < most_listed and left.min_by(trial => trial.rank()) is some(best) {
+    seed = best.seed
+    listed.push(best)
+    left.retain(trial => trial.seed != seed)
+  }
+
+  listed
+}
+
+pub fn report(trials: [Trial], listed: [Trial]) -> Text {
+  wind = trials.count(trial => trial.winner is :wind)
+  var lines = "Races tried: {trials.size} (wind {wind}, fire {trials.size - wind})\n"
+  for trial in listed {
+    options = "--seed {trial.seed} --head-start {trial.head_start_ms}ms"
+    noun = if trial.turns == 1 { "turn" } else { "turns" }
+    lines.add("  {options}: {trial.turns} {noun}. {trial.verdict}\n")
+  }
+
+  lines
 }

@@ -116,3 +116,51 @@ test "each seed is tried with each head start" {
 
   expect trials[3].gap is none and trials[3].turns == 0
 }
+
+fn trial(seed: Int, head_start_ms: Int, turns: Int, gap: Int?, winner: Runner = :wind) -> Trial {
+  Trial { seed, head_start_ms, winner, turns, gap, verdict: "Someone wins." }
+}
+
+test "more turns come first, then a smaller margin, a lower seed and a shorter head start" {
+  best_first = [
+    trial(9, 900, 3, none),
+    trial(8, 800, 2, 0),
+    trial(7, 700, 2, 1),
+    trial(-1, 600, 2, 4_000_000),
+    trial(5, 400, 2, 4_000_000),
+    trial(5, 500, 2, 4_000_000),
+    trial(1, 0, 2, none),
+    trial(0, 0, 1, 0),
+  ]
+  rest = best_first[each(0..best_first.size)..]
+  expect shortlist(rest, none)[0] == rest[0] and shortlist(rest.reversed(), none)[0] == rest[0]
+}
+
+test "the shortlist has three seeds at most, and the best race of each" {
+  trials = [
+    trial(1, 0, 1, 5),
+    trial(1, 9, 4, 5),
+    trial(1, 5, 3, 5),
+    trial(2, 0, 0, 5),
+    trial(3, 0, 2, 5),
+  ]
+  expect shortlist(trials + [trial(4, 0, 1, 5)], none) == [trials[1], trials[4], trial(4, 0, 1, 5)]
+  expect shortlist(trials[..4], none) == [trials[1], trials[3]]
+}
+
+test "a seed's best race for the runner that's wanted needn't be its best" {
+  trials = [trial(1, 0, 1, 5, :fire), trial(1, 9, 4, 5, :wind), trial(2, 0, 2, 5, :wind)]
+  expect shortlist(trials, :fire) == [trials[0]] and shortlist(trials, :wind) == trials[1..]
+  expect shortlist(trials[1..], :fire) == []
+}
+
+test "the report counts every race, and lists the shortlist" {
+  trials = [trial(1, 0, 0, 5), trial(-2, 14_000, 1, 5), trial(3, 7, 1000, 5, :fire)]
+  expect report(trials, trials) == """
+    Races tried: 3 (wind 2, fire 1)
+      --seed 1 --head-start 0ms: 0 turns. Someone wins.
+      --seed -2 --head-start 14000ms: 1 turn. Someone wins.
+      --seed 3 --head-start 7ms: 1000 turns. Someone wins.
+
+    """
+}
