@@ -9,6 +9,7 @@ import ./mixer
 import ./race
 import ./recording
 import ./score
+import ./search
 
 // A longer head start than this outlasts any race that a WAV file can hold.
 type HeadStart = Duration where 0s <= it <= 7h, "must be from 0s to 7h"
@@ -19,19 +20,28 @@ type HeadStart = Duration where 0s <= it <= 7h, "must be from 0s to 7h"
 //   ground:  feather grass, wormwood, reeds, sedge, hollow, salt flat
 //   growth:  short or tall, thin or thick, damp or dry, in bands
 //   length:  narrow, wide, or metres, as in "30 m of"
+//
+// --find tries only these races: seeds 1 to 20, each with the default head start and with 0 to 200
+// steps of 1 ms for each metre of land. Give --seed or --head-start to try only yours. The best
+// race has the most turns, and then the closest finish. A turn is a change of leader, among the
+// leads that last half a second or more. The gust's lead counts only if it comes to a stalk.
 data Options {
   words: List<Text>,
   course: Course?,  // race on a ready-made course in place of LAND
   list: Bool,       // list the ready-made courses
   // how long the gust runs before the fire is lit (default: 1s, or the course's)
   head_start: HeadStart?,
-  seed: Int = 1,   // decides where each stalk stands, and which ones throw embers
+  seed: Int?,      // decides where each stalk stands, and which ones throw embers (default: 1)
+  find: Bool,      // search for the race that's most worth hearing, and save it
   out: cli.File?,  // where to save the sound (default: race.wav)
 } where course is none or words.is_empty(), "give LAND or --course, but not both"
 
 Options is cli.Cli {
   words as "LAND", course as "-c --course", out as "-o --out FILE"
 }
+
+fn Options.land_words(self) -> Text { @course?.words() else @words.join(" ") }
+fn Options.usual_head_start(self) -> Duration { @course?.head_start else 1s }
 
 // Saves the race's sound, and returns its story.
 fn stage(options: Options) -> Text {
@@ -40,12 +50,12 @@ fn stage(options: Options) -> Text {
   spec words = options.course?.words() else options.words.join(" ")
   spec frames = (options.head_start else options.course?.head_start else 1s).ms() * 48
   claim before recording.Recording.write_wav(saved, _) {
-    asked = race.run(land.plant(description.parse(words), options.seed), frames)
+    asked = race.run(land.plant(description.parse(words), options.seed else 1), frames)
     saved == recording.master(mixer.play(asked, score.write(asked)))
   }
 
   claim if succeeds {
-    asked = race.run(land.plant(description.parse(words), options.seed), frames)
+    asked = race.run(land.plant(description.parse(words), options.seed else 1), frames)
     result == commentary.tell(description.parse(words), asked)
   }
 
@@ -54,12 +64,34 @@ fn stage(options: Options) -> Text {
     recording.Recording.write_wav returned _ and io.save_with returned _
   }
 
-  patches = description.parse(options.course?.words() else options.words.join(" "))
-  head_start = options.head_start else options.course?.head_start else 1s
-  staged = race.run(land.plant(patches, options.seed), head_start.ms() * land.frames_per_ms)
+  patches = description.parse(options.land_words())
+  head_start = options.head_start else options.usual_head_start()
+  staged = race.run(land.plant(patches, options.seed else 1), head_start.ms() * land.frames_per_ms)
   sound = recording.master(mixer.play(staged, score.write(staged)))
   io.save_with(options.out?.path() else "race.wav", add => sound.write_wav(add))
   commentary.tell(patches, staged)
+}
+
+// Saves the best race's sound, and returns the shortlist and that race's story.
+fn find(options: Options) -> Text {
+  patches = description.parse(options.land_words())
+  head_starts = search.head_starts(options.head_start, options.usual_head_start(), patches)
+  trials = search.try_all(patches, search.seeds(options.seed), head_starts)
+  listed = search.shortlist(trials, none)
+  best = listed[0]
+  head_start = Duration.from_ms(best.head_start_ms)
+  story = stage(Options { ..options, seed: best.seed, head_start })
+  "{search.report(trials, listed)}\n{story}"
+}
+
+fn carry_out(options: Options) -> Text {
+  if options.list {
+    courses.catalog()
+  } else if options.find {
+    find(options)
+  } else {
+    stage(options)
+  }
 }
 
 // Prints the message on standard error, with any control characters escaped, and returns the code.
@@ -69,7 +101,7 @@ fn report_error(exit_code: u8, message: Str) -> u8 {
 
 fn main() -> u8 {
   options = cli.read<Options>("firewind") catch e { return cli.report(e) }
-  text = (if options.list { courses.catalog() } else { stage(options) }) catch e {
+  text = carry_out(options) catch e {
     return match e {
       description.Mistake(mistake) => report_error(2, mistake.message())
       io.Error(reason) => report_error(1, "{reason}")
