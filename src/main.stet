@@ -6,7 +6,7 @@ import ./courses { Course }
 import ./description
 import ./land
 import ./mixer
-import ./race
+import ./race { Runner }
 import ./recording
 import ./score
 import ./search
@@ -31,13 +31,16 @@ data Options {
   list: Bool,       // list the ready-made courses
   // how long the gust runs before the fire is lit (default: 1s, or the course's)
   head_start: HeadStart?,
-  seed: Int?,      // decides where each stalk stands, and which ones throw embers (default: 1)
-  find: Bool,      // search for the race that's most worth hearing, and save it
-  out: cli.File?,  // where to save the sound (default: race.wav)
-} where course is none or words.is_empty(), "give LAND or --course, but not both"
+  seed: Int?,       // decides where each stalk stands, and which ones throw embers (default: 1)
+  find: Bool,       // search for the race that's most worth hearing, and save it
+  winner: Runner?,  // with --find, rank only the races that this runner wins
+  out: cli.File?,   // where to save the sound (default: race.wav)
+}
+  where course is none or words.is_empty(), "give LAND or --course, but not both",
+    winner is none or find, "--winner needs --find"
 
 Options is cli.Cli {
-  words as "LAND", course as "-c --course", out as "-o --out FILE"
+  words as "LAND", course as "-c --course", winner as "--winner", out as "-o --out FILE"
 }
 
 fn Options.land_words(self) -> Text { @course?.words() else @words.join(" ") }
@@ -72,12 +75,16 @@ fn stage(options: Options) -> Text {
   commentary.tell(patches, staged)
 }
 
+type NoWin { runner: Runner }
+
 // Saves the best race's sound, and returns the shortlist and that race's story.
 fn find(options: Options) -> Text {
   patches = description.parse(options.land_words())
   head_starts = search.head_starts(options.head_start, options.usual_head_start(), patches)
   trials = search.try_all(patches, search.seeds(options.seed), head_starts)
-  listed = search.shortlist(trials, none)
+  listed = search.shortlist(trials, options.winner)
+  if options.winner is some(runner) and listed.is_empty() { fail NoWin { runner } }
+
   best = listed[0]
   head_start = Duration.from_ms(best.head_start_ms)
   story = stage(Options { ..options, seed: best.seed, head_start })
@@ -104,6 +111,7 @@ fn main() -> u8 {
   text = carry_out(options) catch e {
     return match e {
       description.Mistake(mistake) => report_error(2, mistake.message())
+      NoWin(loser) => report_error(3, "the {loser.runner.name} wins none of the races tried")
       io.Error(reason) => report_error(1, "{reason}")
     }
   }

@@ -45,11 +45,11 @@ test "an unknown word is named, and the help lists the known ones" with scenario
   })
 }
 
-// Checks that the command is a mistake that prints `hint`, and neither writes nor replaces a file.
-fn expect_refused(command: Str, hint: Str) {
+// Checks that the command fails and prints `hint`, and neither writes nor replaces a file.
+fn expect_refused(command: Str, hint: Str, exit_code: Int = 2) {
   write_file("kept.wav", "an earlier race")
   for outcome in [run_command(command), run_command("{command} -o kept.wav")] {
-    expect outcome.exit_code == 2 and outcome.stdout == "" and outcome.stderr.contains(hint)
+    expect outcome.exit_code == exit_code and outcome.stdout == "" and outcome.stderr.contains(hint)
   }
 
   expect read_file_bytes("race.wav") is none
@@ -273,5 +273,67 @@ test "a mistake is still a mistake in a search, and the help explains the search
     expect_refused("--find", "describe some land")
     expect run_command("--list --find") == run_command("--list")
     expect run_command("--help").stdout.contains("--find tries only these races")
+  })
+}
+
+test "a search for the wind's best race still counts the fire's wins" with scenarios {
+  expect_prints(
+    "--course duel --find --winner wind",
+    """
+      Races tried: 4040 (wind 3854, fire 186)
+        --seed 3 --head-start 630ms: 2 turns. The wind wins at 19.0 s, by a stalk.
+        --seed 16 --head-start 450ms: 2 turns. The wind wins at 19.0 s, by a stalk.
+        --seed 5 --head-start 450ms: 2 turns. The wind wins at 19.0 s, by 0.1 m.
+
+      The land, from left to right:
+            0 m  40 m of dry feather grass
+           40 m  6 m of damp sedge
+           46 m  20 m of dry wormwood
+           66 m  24 m of dry reeds in bands
+
+      The race:
+          0.0 s     0 m  The gust sets off.
+          0.6 s     0 m  The fire is lit.
+          4.8 s    24 m  The flames run the gust down, and it loses its voice.
+          8.2 s    41 m  Damp ground stalls the flames, and the hiss bursts out in front.
+
+      The wind wins at 19.0 s, by a stalk.
+
+      """,
+  )
+}
+
+test "a runner who wins no race gets none saved" with scenarios {
+  with_tool(() => {
+    expect_refused("'damp reeds' --find --winner fire", "the fire wins none of the races tried", 3)
+    no_head_start = "'3 m of dry sedge' --head-start 0s --find --winner wind"
+    expect_refused(no_head_start, "the wind wins none of the races tried", 3)
+  })
+}
+
+test "a winner can only be asked of a search, and has to be a runner" with scenarios {
+  with_tool(() => {
+    expect_refused("'dry reeds' --winner fire", "--find")
+    expect_refused("--list --winner wind", "--find")
+    expect_refused("'dry reeds' --find --winner rain", "wind, fire")
+  })
+}
+
+test "a listed line's options give its result, and the first line's give the same race"
+    with scenarios {
+  with_tool(() => {
+    words = "'6 m of dry sedge, 1 m of hollow'"
+    asked = each("", "--winner fire", "--seed=-5", "--head-start 20900us", "--winner wind --seed 0")
+    found = run_command("{words} --find {asked} -o found.wav")
+    (shortlist, some(story)) = found.stdout.cut_text("\n\n") else panic("a story follows")
+    expect found.exit_code == 0 and read_file_bytes("race.wav") is none
+    for place, line in shortlist.lines()[1..] {
+      (options, some(summary)) = line.cut(':') else panic("a result follows")
+      again = run_command("{words} {options}")
+      expect again.stdout.lines().last() == summary.cut_text(". ").1
+      if place == 0 {
+        expect again.stdout == story and read_file_bytes("race.wav") == read_file_bytes("found.wav")
+      }
+    }
   })
 }
