@@ -33,6 +33,14 @@ diff - sums << END
 781626904 8275924 marathon.wav
 END
 
+# A search of the marathon takes five seconds at most. This limits the processor's time, which other
+# scripts can't use up. The first line's options give the same story and sound.
+(ulimit -t 5 && "$PROGRAM" --course marathon --find -o found.wav > found)
+grep -q "^Races tried: 4040 " found
+"$PROGRAM" --course marathon $(sed -n '2s/:.*//p' found) -o again.wav > again
+sed '1,/^$/d' found | cmp - again
+cmp found.wav again.wav
+
 # A long race: 400 seconds, at 192,000 bytes a second.
 "$PROGRAM" "2000 m of feather grass" --head-start 1h > report
 grep -q "The wind wins at 400.0 s" report
