@@ -79,6 +79,21 @@ pub fn try_all(patches: [Patch], seeds: [Int], head_starts_ms: [Int]) -> List<Tr
   trials
 }
 
+// Whether `a` is a better race than `b`.
+pub spec fn ranks_above(a: Trial, b: Trial) -> Bool {
+  if a.turns != b.turns { return a.turns > b.turns }
+  if a.gap != b.gap {
+    return a.gap is some(gap) and (b.gap is none or b.gap is some(other) and gap < other)
+  }
+
+  if a.seed != b.seed { return a.seed < b.seed }
+  a.head_start_ms < b.head_start_ms
+}
+
+pub spec fn is_wanted(trial: Trial, wanted: Runner?) -> Bool {
+  if wanted is some(runner) { trial.winner == runner } else { true }
+}
+
 // The better race has the lower key.
 fn Trial.rank(self) -> (Int, Bool, Int, Int, Int) {
   (-@turns, @gap is none, @gap else 0, @seed, @head_start_ms)
@@ -87,6 +102,28 @@ fn Trial.rank(self) -> (Int, Bool, Int, Int, Int) {
 // Returns the best races that `wanted` won, or that either runner did if it's none. They're best
 // first, with only the best of each seed.
 pub fn shortlist(trials: [Trial], wanted: Runner?) -> List<Trial> {
+  claim result.size <= 3
+  claim every best in result { trials.has(best) and is_wanted(best, wanted) }
+  claim every at, best in result {
+    every earlier in 0..at { result[earlier].seed != best.seed }
+  }
+
+  // A race only ranks above a listed one if its seed is higher up the list.
+  claim every at, best in result {
+    every trial in trials {
+      if is_wanted(trial, wanted) and ranks_above(trial, best) {
+        any earlier in 0..at { result[earlier].seed == trial.seed }
+      }
+    }
+  }
+
+  // The list is only short if there are no more seeds to put on it.
+  claim result.size == 3 or every trial in trials {
+    if is_wanted(trial, wanted) {
+      any best in result { best.seed == trial.seed }
+    }
+  }
+
   var left = trials.filter(trial => wanted is none or wanted == trial.winner)
   var listed = List<Trial>()
   while listed.size < most_listed and left.min_by(trial => trial.rank()) is some(best) {
