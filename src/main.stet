@@ -79,6 +79,27 @@ type NoWin { runner: Runner }
 
 // Saves the best race's sound, and returns the shortlist and that race's story.
 fn find(options: Options) -> Text {
+  // The race that's saved is on the same land, and has the winner that was asked for. No race with
+  // that winner ranks above it, among all the seeds and head starts that are to be tried.
+  claim before stage(chosen) {
+    asked = description.parse(options.land_words())
+    chosen.land_words() == options.land_words()
+      and chosen.seed is some(its_seed)
+      and chosen.head_start is some(its_start)
+      and {
+        saved = search.try_one(land.plant(asked, its_seed), its_seed, its_start.ms())
+        search.is_wanted(saved, options.winner) and every seed in search.seeds(options.seed) {
+          every start in search.head_starts(options.head_start, options.usual_head_start(), asked) {
+            other = search.try_one(land.plant(asked, seed), seed, start)
+            not (search.is_wanted(other, options.winner) and search.ranks_above(other, saved))
+          }
+        }
+      }
+  }
+
+  // There's no shortlist unless that race was saved.
+  claim if succeeds { stage returned _ }
+
   patches = description.parse(options.land_words())
   head_starts = search.head_starts(options.head_start, options.usual_head_start(), patches)
   trials = search.try_all(patches, search.seeds(options.seed), head_starts)

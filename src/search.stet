@@ -56,7 +56,18 @@ pub fn head_starts(given: Duration?, usual: Duration, patches: [Patch]) -> List<
   tried
 }
 
-fn try_one(course: Land, seed: Int, head_start_ms: Int) -> Trial {
+pub fn try_one(course: Land, seed: Int, head_start_ms: Int) -> Trial {
+  claim result.seed == seed and result.head_start_ms == head_start_ms
+
+  // It's the race that's run without a search.
+  claim {
+    usual = race.run(course, head_start_ms * 48)
+    result.winner == usual.winner
+      and result.turns == count_turns(usual)
+      and result.gap == commentary.winning_gap(usual)
+      and result.verdict == commentary.verdict(usual)
+  }
+
   staged = race.run(course, head_start_ms * land.frames_per_ms)
   Trial {
     seed,
@@ -70,10 +81,37 @@ fn try_one(course: Land, seed: Int, head_start_ms: Int) -> Trial {
 
 // Races each seed with each head start. No sound is made.
 pub fn try_all(patches: [Patch], seeds: [Int], head_starts_ms: [Int]) -> List<Trial> {
+  // Every pair is raced, on the land that its seed plants, and nothing else is.
+  claim result.size == seeds.size * head_starts_ms.size
+  claim every seed in seeds {
+    every head_start_ms in head_starts_ms {
+      result.has(try_one(land.plant(patches, seed), seed, head_start_ms))
+    }
+  }
+
+  claim every trial in result {
+    seeds.has(trial.seed)
+      and head_starts_ms.has(trial.head_start_ms)
+      and trial == try_one(land.plant(patches, trial.seed), trial.seed, trial.head_start_ms)
+  }
+
   var trials = List<Trial>()
-  for seed in seeds {
+  for done, seed in seeds {
+    invariant trials.size == done * head_starts_ms.size
+    invariant every earlier in seeds[..done] {
+      every head_start_ms in head_starts_ms {
+        trials.has(try_one(land.plant(patches, earlier), earlier, head_start_ms))
+      }
+    }
+
+    invariant every trial in trials {
+      seeds.has(trial.seed)
+        and head_starts_ms.has(trial.head_start_ms)
+        and trial == try_one(land.plant(patches, trial.seed), trial.seed, trial.head_start_ms)
+    }
+
     course = land.plant(patches, seed)
-    for head_start_ms in head_starts_ms { trials.push(try_one(course, seed, head_start_ms)) }
+    trials.append(head_starts_ms.map(head_start_ms => try_one(course, seed, head_start_ms)))
   }
 
   trials
