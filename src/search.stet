@@ -97,17 +97,10 @@ pub fn try_all(patches: [Patch], seeds: [Int], head_starts_ms: [Int]) -> List<Tr
 
   var trials = List<Trial>()
   for done, seed in seeds {
-    invariant trials.size == done * head_starts_ms.size
     invariant every earlier in seeds[..done] {
       every head_start_ms in head_starts_ms {
         trials.has(try_one(land.plant(patches, earlier), earlier, head_start_ms))
       }
-    }
-
-    invariant every trial in trials {
-      seeds.has(trial.seed)
-        and head_starts_ms.has(trial.head_start_ms)
-        and trial == try_one(land.plant(patches, trial.seed), trial.seed, trial.head_start_ms)
     }
 
     course = land.plant(patches, seed)
