@@ -21,10 +21,11 @@ type HeadStart = Duration where 0s <= it <= 7h, "must be from 0s to 7h"
 //   growth:  short or tall, thin or thick, damp or dry, in bands
 //   length:  narrow, wide, or metres, as in "30 m of"
 //
-// --find tries only these races: seeds 1 to 20, each with the default head start and with 0 to 200
-// steps of 1 ms for each metre of land. Give --seed or --head-start to try only yours. The best
-// race has the most turns, and then the closest finish. A turn is a change of leader, among the
-// leads that last half a second or more. The gust's lead counts only if it comes to a stalk.
+// --find tries only these races: seeds 1 to 20, each with the default head start and with head
+// starts of 0 to 200 steps, where a step is 1 ms for each metre of land. Give --seed or
+// --head-start to try only yours. The best race has the most turns, and then the closest finish.
+// A turn is a change of leader among the leads that count. A lead counts if it lasts at least half
+// a second and, if it's the gust's, the gust comes to a stalk before the finish line during it.
 data Options {
   words: List<Text>,
   course: Course?,  // race on a ready-made course in place of LAND
