@@ -1,7 +1,10 @@
 # Notes
 
 ## Open questions about the spec
-None.
+- What should happen when a race would clip at the loudness that was asked for? Most would at -20 dB.
+  The ticket says to reach it by one factor, and SPEC.md says that a race is free of clipping. For
+  now rule 6 wins: the race is saved as loud as it safely can be, the last line gives that loudness,
+  a warning goes to standard error, and the exit code is 0. Should it be refused instead?
 
 ## Rules that must always hold
 1. I never hear the wind while the fire is ahead, and I do hear it when it leads through grass.
@@ -9,15 +12,19 @@ None.
 3. Every sound comes from a stalk. Where nothing grows, I hear nothing.
 4. With my eyes closed I can call the winner, and the printed result agrees.
 5. The same land and seed always give me the same race.
-6. The sound never clips.
+6. The sound never clips, at its samples or between them, whatever loudness I ask for.
 7. Each piece of ground that I name is in the race, with the words that I gave it, or else my
    description is refused.
 8. From the story alone, I can tell who leads at every moment.
-9. A description that's still accepted, and each ready-made course, goes on saving the same sound,
-   byte for byte.
+9. Without `--loudness`, a description that's still accepted, and each ready-made course, goes on
+   saving the same sound, byte for byte.
 10. The options on a line that `--find` lists, on the same land without `--find`, give the result on
-    that line. The first line's give the same story and the same sound, byte for byte.
+    that line. The first line's give the same story and, with the same `--loudness` or none both
+    times, the same sound, byte for byte.
 11. No race that `--find` tried, with the winner that I asked for, ranks above the one that's saved.
+12. The printed loudness is that of the file that was saved.
+13. `--loudness` changes only the level. The race and its story are the same, and so is the balance
+    between hiss and crackle, and between the ears.
 
 ## Other rules
 - The leader is whoever got first to the farthest spot that either has reached. An ember counts
@@ -47,7 +54,11 @@ None.
 - "Grass" alone is feather grass, so "a hollow of grass" is one patch and "grass grass" is refused.
 - "Hollow of" and "in a" have to be those words, side by side. "Reeds in the hollow" and "reeds in
   an 8 m hollow" are refused.
-- Every recording is brought to the same peak, so loudness can't be compared between files.
+- Without `--loudness`, every recording is brought to the same peak, which is half of full scale.
+- `--loudness` can turn a race up past that, until the top of its wave is 1 dB below full scale. That
+  decibel is for players, which don't all fill in the wave between the samples in the same way.
+- The warning that a race couldn't be made loud enough comes only if the printed figure falls short.
+- A `--loudness` that isn't a whole number from -50 to -20 is a mistake, even "-36.0" or "-36dB".
 - The file is 16-bit, at 48 kHz, and replaces any file of that name. A mistake in the command exits
   with 2, and a failure to save exits with 1. Neither prints a result. The file can't be a pipe.
 - `--find` compares a lead's length and a winning margin before they're rounded for printing. A win
@@ -58,5 +69,5 @@ None.
 - If the runner that `--winner` names wins none of the races tried, the exit code is 3. `--winner`
   without `--find` is a mistake. Neither prints a result or touches a file, and a search whose race
   can't be saved prints no shortlist.
-- `--list` only lists the courses, even beside `--find`.
+- `--list` only lists the courses, even beside `--find` or `--loudness`.
 - A search of the marathon takes five seconds at most.
