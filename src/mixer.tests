@@ -134,3 +134,9 @@ test "a course doesn't clip between its samples either" {
   expect true_peak(frames.map(frame => F64(frame.left))) <= 32_767.0
   expect true_peak(frames.map(frame => F64(frame.right))) <= 32_767.0
 }
+
+test "the seesaw and the duel are as loud as the owner measured them" {
+  (course, measured) = each((Course.seesaw, "-30.2"), (Course.duel, "-32.9"))
+  staged = race.run(planted(course.words()), ms(course.head_start.ms()))
+  expect recording.master(played(staged)).loudness().to_fixed(1) == measured
+}

@@ -5,6 +5,8 @@ import ./land { frames_per_second }
 // it needs the rest.
 const ceiling = 16_384
 
+const full_scale = 32_768.0  // This is 0 dB.
+
 const bytes_per_frame = 4
 const frames_per_piece = 16_384
 
@@ -34,21 +36,21 @@ spec fn halfway(at: Int, sample: fn(Int) -> Int) -> Int {
 }
 
 proof fn half_scale_leaves_room(frames: [Frame]) {
-  require every frame in frames { loudness(frame) <= 16_384 }
+  require every frame in frames { amplitude(frame) <= 16_384 }
   claim every at in 5..frames.size - 6 {
     halfway(at, near => frames[near].left).abs() <= 32_767
       and halfway(at, near => frames[near].right).abs() <= 32_767
   }
 }
 
-fn loudness(frame: Frame) -> Int { max(Int(frame.left).abs(), Int(frame.right).abs()) }
+fn amplitude(frame: Frame) -> Int { max(Int(frame.left).abs(), Int(frame.right).abs()) }
 
 fn peak_of(mix: [Frame]) -> Int {
-  claim every frame in mix { loudness(frame) <= result }
-  claim result == 1 or any frame in mix { loudness(frame) == result }
+  claim every frame in mix { amplitude(frame) <= result }
+  claim result == 1 or any frame in mix { amplitude(frame) == result }
 
   var peak = 1
-  for frame in mix { peak = max(peak, loudness(frame)) }
+  for frame in mix { peak = max(peak, amplitude(frame)) }
   peak
 }
 
@@ -70,6 +72,23 @@ pub fn master(take mix: List<Frame>) -> Recording {
   proof { half_scale_leaves_room(mix) }
   Recording { frames: mix }
 }
+
+fn energy_of(frames: [Frame]) -> i128 {
+  claim result == frames.sum(frame => frame.left * frame.left + frame.right * frame.right)
+
+  var total: i128 = 0
+  for frame in frames {
+    total += i128(frame.left) * frame.left + i128(frame.right) * frame.right
+  }
+
+  total
+}
+
+// Returns the root mean square of all the samples, in both ears.
+fn average_level(frames: [Frame]) -> F64 { (F64(energy_of(frames)) / F64(2 * frames.size)).sqrt() }
+
+// Returns the average level in decibels.
+pub fn Recording.loudness(self) -> F64 { 20.0 * (average_level(@frames) / full_scale).log10() }
 
 // The limit on a course's length keeps the sizes within a u32.
 fn wav_header(frame_count: Size) -> List<u8> {

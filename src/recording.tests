@@ -37,7 +37,7 @@ test "every frame of several pieces reads back in its place" {
 }
 
 test "any sound is brought to the ceiling, and silence stays silent" (mix: List<Frame>) {
-  loudest = master(mix).frames.map(frame => loudness(frame)).max() else 0
+  loudest = master(mix).frames.map(frame => amplitude(frame)).max() else 0
   expect loudest == if mix.all(frame => frame == Frame {}) { 0 } else { ceiling }
 }
 
@@ -45,4 +45,12 @@ test "the longest and slowest race fits in a WAV file" {
   slowest = Plant.all.map(plant => plant.wind_speed).min() else panic("there are plants")
   seconds = steppe.max_metres * 100 / slowest + 10
   expect wav_header(seconds * frames_per_second).size == 44
+}
+
+test "loudness is the average over both ears, with the silences included" {
+  both = Frame { left: 1, right: -1 }
+  expect master([both]).loudness().to_fixed(2) == "-6.02"
+  expect master([Frame { right: 1 }]).loudness().to_fixed(2) == "-9.03"
+  expect master([both, Frame {}, Frame {}, Frame {}]).loudness().to_fixed(2) == "-12.04"
+  expect master([Frame { left: 4, right: -3 }]).loudness().to_fixed(2) == "-7.09"
 }
