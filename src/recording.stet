@@ -1,4 +1,5 @@
 // Sets the level of a mix, and writes it as a 16-bit stereo WAV file.
+import math { pi }
 import ./land { frames_per_second }
 
 // The loudest sample is at half of full scale. A crack is white noise, so a player that resamples
@@ -71,6 +72,58 @@ pub fn master(take mix: List<Frame>) -> Recording {
 
   proof { half_scale_leaves_room(mix) }
   Recording { frames: mix }
+}
+
+// The weights, in ten-thousandths, with which a fine filter fills in the wave a quarter, a half and
+// three quarters of the way from a frame to the next. It's a sinc in a Hann window.
+const fine_filters: List<List<Int>> = [0.25, 0.5, 0.75].map(offset => fine_filter(offset))
+const fine_reach = 16  // how many frames it reads on each side
+
+fn fine_filter(offset: F64) -> List<Int> {
+  List.filled_by(2 * fine_reach, tap => {
+    angle = pi * (F64(tap + 1 - fine_reach) - offset)
+    weight = angle.sin() / angle * (0.5 + 0.5 * (angle / F64(fine_reach)).cos())
+    (10_000.0 * weight).round().to_int() else panic("a weight is finite")
+  })
+}
+
+// How far the wave swings in either ear after the frame `at`. There's silence around the mix.
+fn fine_swing(mix: [Frame], at: Int, weights: [Int]) -> Int {
+  first = at + 1 - fine_reach
+  var left = 0, right = 0
+  for near in max(first, 0)..min(first + weights.size, mix.size) {
+    left += weights[near - first] * mix[near].left
+    right += weights[near - first] * mix[near].right
+  }
+
+  max(left.abs(), right.abs()).ceil_div(10_000)
+}
+
+// How far the wave swings in the middle of twelve samples, by the filter that Recording's claim
+// uses. It's rounded up.
+fn coarse_swing(sample: fn(Int) -> Int) -> Int {
+  weighted = -52 * (sample(0) + sample(11))
+    + 212 * (sample(1) + sample(10))
+    - 479 * (sample(2) + sample(9))
+    + 939 * (sample(3) + sample(8))
+    - 1910 * (sample(4) + sample(7))
+    + 6294 * (sample(5) + sample(6))
+  weighted.abs().ceil_div(10_000)
+}
+
+// Returns the top of the wave, at its samples or between them, by whichever filter gives more.
+fn crest_of(mix: [Frame]) -> Int {
+  var crest = peak_of(mix)
+  for at in 0..mix.size - 11 {
+    crest = max(crest, coarse_swing(near => mix[at + near].left))
+    crest = max(crest, coarse_swing(near => mix[at + near].right))
+  }
+
+  for at in 0..mix.size {
+    for weights in fine_filters { crest = max(crest, fine_swing(mix, at, weights)) }
+  }
+
+  crest
 }
 
 fn energy_of(frames: [Frame]) -> i128 {
