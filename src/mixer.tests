@@ -140,3 +140,12 @@ test "the seesaw and the duel are as loud as the owner measured them" {
   staged = race.run(planted(course.words()), ms(course.head_start.ms()))
   expect recording.master(played(staged)).loudness().to_fixed(1) == measured
 }
+
+test "a course doesn't clip between its samples when it's asked to be too loud" {
+  course = each(Course.lake, Course.stones)
+  staged = race.run(planted(course.words()), ms(course.head_start.ms()))
+  frames = recording.master_at(played(staged), -20).frames
+  left = true_peak(frames.map(frame => F64(frame.left)))
+  right = true_peak(frames.map(frame => F64(frame.right)))
+  expect 28_000.0 < max(left, right) < 29_220.0
+}

@@ -2,21 +2,28 @@
 import math { pi }
 import ./land { frames_per_second }
 
-// The loudest sample is at half of full scale. A crack is white noise, so a player that resamples
-// it needs the rest.
+// Unless a loudness is asked for, the loudest sample is at half of full scale. A crack is white
+// noise, so a player that resamples it needs the rest.
 const ceiling = 16_384
+
+// If one is, the top of the wave may go as high as this, which is 1 dB below full scale. Players
+// don't all fill in the wave alike, and in 1,500 races a far finer filter found up to 0.64 dB more.
+const highest_crest = 29_204
 
 const full_scale = 32_768.0  // This is 0 dB.
 
 const bytes_per_frame = 4
 const frames_per_piece = 16_384
 
+// In decibels.
+pub type Loudness = Int where -50 <= it <= -20, "must be a whole number from -50 to -20"
+
 pub data Frame { left: i32 = 0, right: i32 = 0 }
 
 pub type Recording { pub readonly frames: List<Frame> }
-  // This doesn't use `ceiling`, so that raising that can't raise the limit too.
+  // This doesn't use `highest_crest`, so that raising that can't raise the limit too.
   claim every frame in @frames {
-    -16_384 <= frame.left <= 16_384 and -16_384 <= frame.right <= 16_384
+    -29_204 <= frame.left <= 29_204 and -29_204 <= frame.right <= 29_204
   }
   // The wave can swing far above its samples, and it doesn't clip there either.
   claim every at in 5..@frames.size - 6 {
@@ -62,6 +69,11 @@ pub fn master(take mix: List<Frame>) -> Recording {
   claim every at, frame in old mix {
     result.frames[at].left == frame.left * ceiling / peak_of(old mix)
       and result.frames[at].right == frame.right * ceiling / peak_of(old mix)
+  }
+
+  // This doesn't use `ceiling`, so that raising that can't raise the limit too.
+  claim every frame in result.frames {
+    -16_384 <= frame.left <= 16_384 and -16_384 <= frame.right <= 16_384
   }
 
   peak = peak_of(mix)
@@ -142,6 +154,30 @@ fn average_level(frames: [Frame]) -> F64 { (F64(energy_of(frames)) / F64(2 * fra
 
 // Returns the average level in decibels.
 pub fn Recording.loudness(self) -> F64 { 20.0 * (average_level(@frames) / full_scale).log10() }
+
+// Returns where the mix's crest has to be for that loudness, or as high as it can safely be.
+fn height_for(mix: [Frame], crest: Int, loudness: Loudness) -> Int {
+  gain = full_scale * 10.0.pow(F64(loudness) / 20.0) / average_level(mix)
+  (F64(crest) * gain).round().to_int_clamped(1, highest_crest)
+}
+
+// This rounds to the nearest. In a quiet file, rounding down would cost the faint hiss more than
+// the crackle.
+fn scaled(sample: i32, height: Int, crest: Int) -> i32 {
+  i32(Int(sample).sign() * ((2 * Int(sample).abs() * height + crest) / (2 * crest)))
+}
+
+// Turns the whole mix up or down to that loudness, or as near to it as it can get without clipping.
+pub fn master_at(take mix: List<Frame>, loudness: Loudness) -> Recording {
+  crest = crest_of(mix)
+  height = height_for(mix, crest, loudness)
+  for edit frame in mix {
+    frame.left = scaled(frame.left, height, crest)
+    frame.right = scaled(frame.right, height, crest)
+  }
+
+  Recording { frames: mix }
+}
 
 // The limit on a course's length keeps the sizes within a u32.
 fn wav_header(frame_count: Size) -> List<u8> {

@@ -79,3 +79,39 @@ test "a crest that's off the middle is found too" {
   samples: [i32; 2] = each([10_000, 6_000], [6_000, 10_000])
   expect 10_780 <= crest_of(in_one_ear(samples, each(true, false), 20, 20)) <= 10_803
 }
+
+test "a steady sound is brought to each loudness" (loudness: Loudness) {
+  level = each(1_000.0, 2e9)
+  mix = List.filled_by(500, at => Frame {
+    left: i32((level * F64(at).sin()).to_int() else panic("a sine is finite")),
+    right: i32(at % 7),
+  })
+
+  expect (master_at(mix, loudness).loudness() - F64(loudness)).abs() < 0.02
+}
+
+test "samples are rounded to the nearest, on both sides of zero" {
+  mix = [Frame { left: 10_000, right: -10_000 }]
+    + List.filled(20, Frame {})
+    + [Frame { left: 31, right: -31 }, Frame { left: 30, right: -30 }]
+  frames = master_at(mix, -50).frames
+  expect frames[0] == Frame { left: 497, right: -497 }
+  expect frames[1..21].all(frame => frame == Frame {})
+  expect frames[21..] == [Frame { left: 2, right: -2 }, Frame { left: 1, right: -1 }]
+}
+
+test "a sound that would clip is turned up only until its wave is 1 dB below full scale" {
+  expect master_at(in_one_ear([5], true, 500, 500), -20).frames[500].left == 29_204
+
+  // The wave is 1.27 times as high as these samples.
+  expect master_at(in_one_ear([10_000, 10_000], true, 500, 500), -20).frames[500].left == 22_992
+}
+
+test "any sound keeps its length and silences, and fits in 16 bits" (
+  mix: List<Frame>,
+  loudness: Loudness,
+) {
+  frames = master_at(mix, loudness).frames
+  expect encode(frames).size == 4 * mix.size
+  for at, frame in mix { expect frame != Frame {} or frames[at] == Frame {} }
+}
