@@ -7,7 +7,7 @@ import ./description
 import ./land
 import ./mixer
 import ./race { Runner }
-import ./recording
+import ./recording { Loudness }
 import ./score
 import ./search
 
@@ -26,6 +26,10 @@ type HeadStart = Duration where 0s <= it <= 7h, "must be from 0s to 7h"
 // --head-start to try only yours. The best race has the most turns, and then the closest finish.
 // A turn is a change of leader among the leads that count. A lead counts if it lasts at least half
 // a second and, if it's the gust's, the gust comes to a stalk before the finish line during it.
+//
+// --loudness turns the whole sound up or down, so that races can be saved at one level. Loudness is
+// the root mean square of all the file's samples, where 32,768 is 0 dB, and it's printed after the
+// result. A race that would clip is saved as loud as it safely can be, with a warning.
 data Options {
   words: List<Text>,
   course: Course?,  // race on a ready-made course in place of LAND
@@ -35,32 +39,48 @@ data Options {
   seed: Int?,       // decides where each stalk stands, and which ones throw embers (default: 1)
   find: Bool,       // search for the race that's most worth hearing, and save it
   winner: Runner?,  // with --find, rank only the races that this runner wins
-  out: cli.File?,   // where to save the sound (default: race.wav)
+  // the sound's average level, in whole decibels from -50 to -20
+  loudness: Loudness?,
+  out: cli.File?,  // where to save the sound (default: race.wav)
 }
   where course is none or words.is_empty(), "give LAND or --course, but not both",
     winner is none or find, "--winner needs --find"
 
 Options is cli.Cli {
-  words as "LAND", course as "-c --course", winner as "--winner", out as "-o --out FILE"
+  words as "LAND",
+  course as "-c --course",
+  winner as "--winner",
+  loudness as "--loudness DB",
+  out as "-o --out FILE"
 }
 
 fn Options.land_words(self) -> Text { @course?.words() else @words.join(" ") }
 fn Options.usual_head_start(self) -> Duration { @course?.head_start else 1s }
 
-// Saves the race's sound, and returns its story.
+fn loudness_line(decibels: F64) -> Text { "Loudness: {decibels.to_fixed(1)} dB\n" }
+
+// Saves the race's sound, and returns its story, followed by its loudness if one was asked for.
 fn stage(options: Options) -> Text {
   // The sound and the story are of one race, which depends on the land, the seed and the head start
-  // that were asked for, and on nothing else.
+  // that were asked for, and on nothing else. The loudness only sets the level of its mix.
   spec words = options.course?.words() else options.words.join(" ")
   spec frames = (options.head_start else options.course?.head_start else 1s).ms() * 48
   claim before recording.Recording.write_wav(saved, _) {
     asked = race.run(land.plant(description.parse(words), options.seed else 1), frames)
-    saved == recording.master(mixer.play(asked, score.write(asked)))
+    played = mixer.play(asked, score.write(asked))
+    saved == match options.loudness {
+      some(loudness) => recording.master_at(played, loudness)
+      none => recording.master(played)
+    }
   }
 
+  // The story is the same at any loudness, and the line after it measures the sound that was saved.
   claim if succeeds {
     asked = race.run(land.plant(description.parse(words), options.seed else 1), frames)
-    result == commentary.tell(description.parse(words), asked)
+    told = commentary.tell(description.parse(words), asked)
+    any recording.Recording.write_wav(saved, _) returned _ {
+      result == if options.loudness is none { told } else { told + loudness_line(saved.loudness()) }
+    }
   }
 
   // There's no story unless the sound was saved.
@@ -71,9 +91,21 @@ fn stage(options: Options) -> Text {
   patches = description.parse(options.land_words())
   head_start = options.head_start else options.usual_head_start()
   staged = race.run(land.plant(patches, options.seed else 1), head_start.ms() * land.frames_per_ms)
-  sound = recording.master(mixer.play(staged, score.write(staged)))
+  mix = mixer.play(staged, score.write(staged))
+  sound = match options.loudness {
+    some(loudness) => recording.master_at(mix, loudness)
+    none => recording.master(mix)
+  }
+
   io.save_with(options.out?.path() else "race.wav", add => sound.write_wav(add))
-  commentary.tell(patches, staged)
+  story = commentary.tell(patches, staged)
+  wanted = options.loudness else return story
+  reached = sound.loudness()
+  if reached.round_to(1) < F64(wanted) {
+    io.print_error("firewind: this race could clip at {wanted} dB, so it was saved quieter")
+  }
+
+  story + loudness_line(reached)
 }
 
 type NoWin { runner: Runner }
@@ -97,6 +129,9 @@ fn find(options: Options) -> Text {
         }
       }
   }
+
+  // It's saved at the loudness that was asked for.
+  claim before stage(chosen) { chosen.loudness == options.loudness }
 
   // There's no shortlist unless that race was saved.
   claim if succeeds { stage returned _ }
