@@ -45,6 +45,8 @@ cmp found.wav again.wav
 "$PROGRAM" "2000 m of feather grass" --head-start 1h > report
 grep -q "The wind wins at 400.0 s" report
 [ "$(wc -c < race.wav)" -gt 76800000 ]
+"$PROGRAM" "2000 m of feather grass" --head-start 1h --loudness -36 > report
+[ "$(tail -n 1 report)" = "Loudness: -36.0 dB" ]
 
 # A result that can't be printed is a failure.
 code=0
