@@ -33,14 +33,15 @@ pub type Recording { pub readonly frames: List<Frame> }
 
 // The level that a player fills in halfway from the frame `at` to the next, by Lanczos's filter of
 // twelve samples. The weights are in ten-thousandths.
-spec fn halfway(at: Int, sample: fn(Int) -> Int) -> Int {
-  weighted = 6294 * (sample(at) + sample(at + 1))
+spec fn halfway(at: Int, sample: fn(Int) -> Int) -> Int { weighted_sum(at, sample) / 10_000 }
+
+spec fn weighted_sum(at: Int, sample: fn(Int) -> Int) -> Int {
+  6294 * (sample(at) + sample(at + 1))
     - 1910 * (sample(at - 1) + sample(at + 2))
     + 939 * (sample(at - 2) + sample(at + 3))
     - 479 * (sample(at - 3) + sample(at + 4))
     + 212 * (sample(at - 4) + sample(at + 5))
     - 52 * (sample(at - 5) + sample(at + 6))
-  weighted / 10_000
 }
 
 proof fn half_scale_leaves_room(frames: [Frame]) {
@@ -123,16 +124,31 @@ fn coarse_swing(sample: fn(Int) -> Int) -> Int {
   weighted.abs().ceil_div(10_000)
 }
 
+// Whether the wave stays within `crest` halfway from the frame `at` to the next.
+spec fn swings_within(mix: [Frame], at: Int, crest: Int) -> Bool {
+  require 5 <= at < mix.size - 6
+
+  weighted_sum(at, near => mix[near].left).abs() <= 10_000 * crest
+    and weighted_sum(at, near => mix[near].right).abs() <= 10_000 * crest
+}
+
 // Returns the top of the wave, at its samples or between them, by whichever filter gives more.
 fn crest_of(mix: [Frame]) -> Int {
-  var crest = peak_of(mix)
-  for at in 0..mix.size - 11 {
-    crest = max(crest, coarse_swing(near => mix[at + near].left))
-    crest = max(crest, coarse_swing(near => mix[at + near].right))
-  }
+  claim result >= 1 and every frame in mix { amplitude(frame) <= result }
+  claim every at in 5..mix.size - 6 { swings_within(mix, at, result) }
 
+  var crest = peak_of(mix)
   for at in 0..mix.size {
     for weights in fine_filters { crest = max(crest, fine_swing(mix, at, weights)) }
+  }
+
+  for at in 0..mix.size - 11 {
+    invariant every middle in 5..at + 5 {
+      if middle < mix.size - 6 { swings_within(mix, middle, crest) }
+    }
+
+    crest = max(crest, coarse_swing(near => mix[at + near].left))
+    crest = max(crest, coarse_swing(near => mix[at + near].right))
   }
 
   crest
@@ -161,14 +177,80 @@ fn height_for(mix: [Frame], crest: Int, loudness: Loudness) -> Int {
   (F64(crest) * gain).round().to_int_clamped(1, highest_crest)
 }
 
+// Whether `after` is as near as a whole number gets to `before` times `height / crest`.
+spec fn is_scaled(after: Int, before: Int, height: Int, crest: Int) -> Bool {
+  2 * (after * crest - before * height).abs() <= crest
+}
+
 // This rounds to the nearest. In a quiet file, rounding down would cost the faint hiss more than
 // the crackle.
 fn scaled(sample: i32, height: Int, crest: Int) -> i32 {
+  require height >= 1 and crest >= 1
+  claim is_scaled(result, sample, height, crest)
+
   i32(Int(sample).sign() * ((2 * Int(sample).abs() * height + crest) / (2 * crest)))
+}
+
+// Rounding moves each sample by half a step at most, so it can't lift the wave far above `height`.
+proof fn scaling_leaves_room(before: [Int], after: [Int], at: Int, height: Int, crest: Int) {
+  require after.size == before.size, 5 <= at < before.size - 6, 1 <= height <= 29_204, crest >= 1
+  require every near in at - 5..=at + 6 { is_scaled(after[near], before[near], height, crest) }
+  require weighted_sum(at, near => before[near]).abs() <= 10_000 * crest
+  claim halfway(at, near => after[near]).abs() <= 32_767
+
+  spec was = weighted_sum(at, near => before[near])
+  spec now = weighted_sum(at, near => after[near])
+  prove (now * crest - was * height).abs() <= 10_000 * crest
+  prove (was * height).abs() <= 10_000 * crest * 29_204
+  prove (now * crest).abs() <= 10_000 * crest * 29_205
+  prove now.abs() <= 10_000 * 29_205
+}
+
+proof fn scaled_mix_leaves_room(before: [Frame], after: [Frame], height: Int, crest: Int) {
+  require after.size == before.size, 1 <= height <= 29_204, crest >= 1
+  require every at, frame in before {
+    is_scaled(after[at].left, frame.left, height, crest)
+      and is_scaled(after[at].right, frame.right, height, crest)
+  }
+
+  require every at in 5..before.size - 6 { swings_within(before, at, crest) }
+  claim every at in 5..after.size - 6 {
+    halfway(at, near => after[near].left).abs() <= 32_767
+      and halfway(at, near => after[near].right).abs() <= 32_767
+  } by {
+    scaling_leaves_room(
+      before.map(frame => Int(frame.left)),
+      after.map(frame => Int(frame.left)),
+      at,
+      height,
+      crest,
+    )
+    scaling_leaves_room(
+      before.map(frame => Int(frame.right)),
+      after.map(frame => Int(frame.right)),
+      at,
+      height,
+      crest,
+    )
+  }
 }
 
 // Turns the whole mix up or down to that loudness, or as near to it as it can get without clipping.
 pub fn master_at(take mix: List<Frame>, loudness: Loudness) -> Recording {
+  // Every sample in both ears is scaled by the same factor, so no peak is flattened, and the
+  // balance is kept. Silence stays silent.
+  claim result.frames.size == (old mix).size
+  claim {
+    top = crest_of(old mix)
+    wanted = height_for(old mix, top, loudness)
+    wanted >= 1 and every at, frame in old mix {
+      is_scaled(result.frames[at].left, frame.left, wanted, top)
+        and is_scaled(result.frames[at].right, frame.right, wanted, top)
+    }
+  }
+
+  claim every at, frame in old mix { frame != Frame {} or result.frames[at] == Frame {} }
+
   crest = crest_of(mix)
   height = height_for(mix, crest, loudness)
   for edit frame in mix {
@@ -176,6 +258,7 @@ pub fn master_at(take mix: List<Frame>, loudness: Loudness) -> Recording {
     frame.right = scaled(frame.right, height, crest)
   }
 
+  proof { scaled_mix_leaves_room(old mix, mix, height, crest) }
   Recording { frames: mix }
 }
 
