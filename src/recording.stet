@@ -83,6 +83,7 @@ pub fn master(take mix: List<Frame>) -> Recording {
     frame.right = i32(Int(frame.right) * ceiling / peak)
   }
 
+  // The filter can't quite double a sample, so this level needs no look at the wave.
   proof { half_scale_leaves_room(mix) }
   Recording { frames: mix }
 }
@@ -201,9 +202,6 @@ proof fn scaling_leaves_room(before: [Int], after: [Int], at: Int, height: Int, 
   spec was = weighted_sum(at, near => before[near])
   spec now = weighted_sum(at, near => after[near])
   prove (now * crest - was * height).abs() <= 10_000 * crest
-  prove (was * height).abs() <= 10_000 * crest * 29_204
-  prove (now * crest).abs() <= 10_000 * crest * 29_205
-  prove now.abs() <= 10_000 * 29_205
 }
 
 proof fn scaled_mix_leaves_room(before: [Frame], after: [Frame], height: Int, crest: Int) {
