@@ -41,3 +41,63 @@ that each piece of ground is raced with the words that it was given, or else is 
   four runs at once, and running with standard output or standard error closed.
 
 I didn't listen to any race, so this says nothing of how they sound.
+
+## 2027-01-06, a second review, at 6362d54
+The code is as it was for the review above, so that review's bugs are still open. This one looked
+mostly at the sound, the story and the search's lines.
+
+### Bugs
+Both break rule 7 in NOTES.md, with exit 0 and no warning.
+
+1. **A patch that's called just "flats" is left out of the race.**
+   - Input: `firewind "dry feather grass, flats, dry wormwood"`
+   - Right answer: three patches, or a refusal with exit 2. Either "flats" names ground, which has to
+     be in the race, or it isn't a word for land, and NOTES.md says that an unknown word "is refused
+     and not skipped". With "salt flats", the wind wins at 10.2 s, by 30.0 m.
+   - What it did: it raced over **two** patches, and printed "The fire wins at 7.8 s, by 8.3 m." The
+     winner differs from that with "salt flats" for each of seeds 1 to 8.
+   - "A flat" is lost too, and so is the fourth patch of "dry reeds, a narrow salt flat, dry feather
+     grass, more flats, dry wormwood". In "dry feather grass, then 10 m of flats, then dry wormwood",
+     the flats are lost and the wormwood is cut to 10 m.
+2. **The width of the bands is taken as the patch's length.** It's like "reeds 3 m tall" above, but
+   with other words.
+   - Input: `firewind "dry reeds in 2 m bands"`
+   - Right answer: 24 m of dry reeds in bands, or a refusal with exit 2. The words say how wide the
+     bands are, and give the patch no length. On "dry reeds in bands", the fire gallops in at 5.8 s.
+   - What it did: it raced over "**2 m** of dry reeds in bands", and printed "The wind wins at 0.5 s,
+     before the fire ever takes hold." So there's no gallop at all.
+   - "Dry reeds in bands 2 m wide" does the same. "Dry reeds in narrow bands" is 12 m, on which the
+     wind wins too, and "in wide bands" is 48 m.
+
+### For the owner to decide
+- **A whole patch can be lost after "then".** "Dry feather grass, then a damp patch, then reeds" is
+  two patches, and all 24 m of the reeds are damp. "Dry feather grass, then 30 m more, then a hollow"
+  has a 30 m hollow. Both follow your rule for stray words. Should one that has "then" on both sides
+  be refused?
+- **"Short" is always a height, and "long" always a length.** "A short stretch of wormwood" is the
+  usual 24 m, with short stalks, and "long grass" is 48 m of the usual height.
+- **`--head-start 5m` is five minutes,** though "5m" is five metres in the land. On "dry reeds", the
+  wind then wins "before the fire ever takes hold", and the story doesn't give the head start.
+- **A mistyped folder is only noticed once the sound is made.** `firewind "4000 m of thick tall reeds"
+  -o nodir/x.wav` worked for 52 s, and then exited with 1.
+- **The hiss can be far below the crackle while the wind leads,** which is the gap that README.md
+  names. Over a whole lead in a ready-made course, it's from 1 dB below to 6 dB above, except in the
+  gallop, where it's 8 dB below. It's 13 dB below on `"reeds in bands" --head-start 60ms`, and 18 dB
+  in that lead's last second. You chose not to turn it up over bands, but that race is worth a listen.
+
+### What I tried, and found no other bug in
+- 3,000 random lands, half of them with `--find`, of which 343 had no win for the runner asked for.
+  In each of the other 2,657, the winner could be called from the end of the file by test/listen.py's
+  measure. No story blamed damp ground where there was none, or gave the lead to a fire that had
+  stopped at the salt. Every listed line gave its result again, and the first gave the same bytes.
+- The pitch of each plant's hiss, measured from the file, with and without bands. Tall and damp are
+  always lower, and short and dry higher.
+- The gallop's timing, which is a steady 120, 120 and 240 ms in dry reeds. Embers that cross salt
+  into bands skip some beats and briefly break the step, and then it comes back.
+- Every course with seeds 1 to 40, and with `--find` for each winner. Every race that was saved got
+  to -30 dB. Each course is the same, byte for byte, from `stet build` and `stet release`.
+- Interrupting and killing a save. The old file is kept, and no result is printed. A hidden
+  `.saving~` file is left, until the next save to that name.
+- A negative seed in a search, options given twice, and odd names for `-o`.
+
+I couldn't listen either, so all that's said here of the sound was measured.
