@@ -63,6 +63,13 @@ test "a stray word is a mistake, and nothing is raced" with scenarios {
   })
 }
 
+test "a patch that doesn't say what its ground is isn't left out of the race" with scenarios {
+  with_tool(() => {
+    expect_refused("'dry feather grass, flats, dry wormwood'", "\"flats\"")
+    expect_refused("'a damp patch, reeds'", "\"patch\"")
+  })
+}
+
 test "neither a new argument nor a new line stands for a comma" with scenarios {
   with_tool(() => {
     expect_refused("'dry feather grass' 'a hollow'", "Put a comma between two patches")
