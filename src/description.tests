@@ -13,6 +13,14 @@ fn is_refused_as_stray(description: Str, word: Str) -> Bool {
   message.starts_with("\"{word}\"") and message.contains("as in \"tall dry reeds in bands\"")
 }
 
+// Checks that the message has `hint`, and ends with a wording that works.
+fn expect_refused(description: Str, hint: Str) {
+  message = refusal(description)
+  expect not message.starts_with("read as") and message.contains(hint)
+  expect message.cut_text("as in ").1 is some(example)
+    and refusal(example.trim_chars("\"")).starts_with("read as")
+}
+
 fn asks_for_a_comma(description: Str) -> Bool {
   refusal(description).lower_ascii().contains("put a comma between two patches")
 }
@@ -194,6 +202,26 @@ test "a number is a length only if metres come straight after it" (patch: Patch,
 
   no_unit = each("", ",", ".", ",500 m", " 500 m", " of m")
   expect parse("{around.0} {patch.metres}{no_unit} {around.1}") fails :bad_length(_)
+}
+
+test "each word for a piece of land is a patch of the race, or else is refused" (
+  plots: Plots,
+  place: u8,
+) {
+  set_time_limit(120s)
+  patches = patches_of(plots)
+  at = Int(place) % (patches.size + 1)
+  left = "{labels(patches[..at])}{each(", ", ". ", " with ", ", then ")}"
+  right = "{each(", ", "; ", " and ", " then ")}{labels(patches[at..])}"
+  for noun in ["flat", "flats", "bed", "beds", "patch", "stretch"] {
+    for opening in ["", "a damp ", "some more ", "9 m of "] {
+      expect_refused("{left}{opening}{noun}{right}", "\"{noun}\"")
+
+      meant = patches[..at] + parse("{opening}sedge") + patches[at..]
+      expect parse("{left}{opening}sedge {noun}{right}") == meant
+      expect parse("{left}{opening}{noun} of sedge{right}") == meant
+    }
+  }
 }
 
 test "any text is read or refused" (text: Text) {
