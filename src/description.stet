@@ -7,6 +7,7 @@ pub type Mistake =
   | bad_length(Text)
   | clash(Text)
   | stray(Text)
+  | unnamed_piece(Text)
   | unclear_dot
   | second_ground(Text)
   | unfinished
@@ -22,6 +23,8 @@ pub fn Mistake.message(self) -> Text {
     :clash(word) => "\"{word}\" clashes with an earlier word. Put a comma between two patches"
     :stray(word) => "\"{word}\" is set apart from any ground. Put it with its ground, "
       + "as in \"tall dry reeds in bands\""
+    :unnamed_piece(word) => "\"{word}\" doesn't say what the ground is. Name it, "
+      + "as in \"salt flats, reed beds, a damp patch of sedge\""
     :unclear_dot => "the dot in \"m. of\" might end a patch. Leave it out, "
       + "or put a comma between two patches"
     :second_ground(word) => "\"{word}\" names more ground. Put a comma between two patches"
@@ -41,6 +44,7 @@ type Meaning =
   | grass
   | hollow
   | salt
+  | piece  // This is a word like "patch" or "flats", which doesn't say what the ground is.
   | bands
   | stature(Stature)
   | density(Density)
@@ -69,6 +73,7 @@ fn meaning_of(word: Str) -> Meaning? {
     "grass" | "grasses" => :grass
     "hollow" | "hollows" => :hollow
     "salt" => :salt
+    "flat" | "flats" | "bed" | "beds" | "patch" | "stretch" => :piece
     "bands" | "banded" => :bands
     "short" | "low" => :stature(:short)
     "tall" | "high" => :stature(:tall)
@@ -80,8 +85,7 @@ fn meaning_of(word: Str) -> Meaning? {
     "wide" | "long" => :extent(:wide)
     "m" | "metre" | "metres" | "meter" | "meters" => :unit
     "," | "and" | "then" | "with" => :separator
-    "a" | "an" | "the" | "of" | "in" | "some" | "more" | "patch" | "stretch" => :filler
-    "bed" | "beds" | "flat" | "flats" => :filler
+    "a" | "an" | "the" | "of" | "in" | "some" | "more" => :filler
     else => none
   }
 }
@@ -117,7 +121,7 @@ fn Phrase.add(edit self, word: Word) {
     :moisture(moisture) => set_once(edit @moisture, moisture, word.text)
     :extent(extent) => set_once(edit @extent, extent, word.text)
     :metres(metres) => set_once(edit @metres, metres, word.text)
-    :unit | :unit_dot | :separator | :filler => {}
+    :piece | :unit | :unit_dot | :separator | :filler => {}
   }
 }
 
@@ -222,8 +226,12 @@ pub fn parse(description: Str) -> List<Patch> {
     clause = words[start..end]
     start = end + 1
 
-    if not points_ahead and not names_ground(clause) {
-      if clause.first_where(word => word.meaning.is_detail()) is some(stray) {
+    if not names_ground(clause) {
+      if clause.first_where(word => word.meaning is :piece) is some(piece) {
+        fail Mistake.unnamed_piece(piece.text)
+      }
+
+      if not points_ahead and clause.first_where(word => word.meaning.is_detail()) is some(stray) {
         fail Mistake.stray(stray.text)
       }
     }

@@ -211,7 +211,7 @@ test "each word for a piece of land is a patch of the race, or else is refused" 
   set_time_limit(120s)
   patches = patches_of(plots)
   at = Int(place) % (patches.size + 1)
-  left = "{labels(patches[..at])}{each(", ", ". ", " with ", ", then ")}"
+  left = "{labels(patches[..at])}{each(", ", ". ", " with ", ", then ")}".trim_prefix(".")
   right = "{each(", ", "; ", " and ", " then ")}{labels(patches[at..])}"
   for noun in ["flat", "flats", "bed", "beds", "patch", "stretch"] {
     for opening in ["", "a damp ", "some more ", "9 m of "] {
