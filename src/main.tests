@@ -70,6 +70,13 @@ test "a patch that doesn't say what its ground is isn't left out of the race" wi
   })
 }
 
+test "the width of bands isn't taken for the patch's length" with scenarios {
+  with_tool(() => {
+    bands = each("2 m bands", "bands 2 m wide", "narrow bands")
+    expect_refused("'dry reeds in {bands}'", "the width of bands can't be set")
+  })
+}
+
 test "neither a new argument nor a new line stands for a comma" with scenarios {
   with_tool(() => {
     expect_refused("'dry feather grass' 'a hollow'", "Put a comma between two patches")
