@@ -224,6 +224,45 @@ test "each word for a piece of land is a patch of the race, or else is refused" 
   }
 }
 
+test "a patch in bands takes a length that's said of its ground, and none that's said of the bands" {
+  length = each("2 m", "2m", "2 metres wide", "narrow", "small", "wide", "long")
+  ground = each("reeds", "dry feather grass", "a hollow of wormwood")
+  for neighbor in ["", "wide salt, then ", "sedge in bands, then "] {
+    of_the_ground: List<Text> = [
+      "{length} of {ground} in bands",
+      "{length} {ground} in bands",
+      "{ground} {length} in bands",
+      "{length} of bands of {ground}",
+      "{length}, {ground} in bands",
+      "{length} in bands, {ground}",
+      "{length} banded {ground}",
+      "banded {ground} {length}",
+    ]
+    for words in of_the_ground {
+      meant = parse("{neighbor}{length} of banded {ground}, 9 m of salt")
+      expect parse("{neighbor}{words}, 9 m of salt") == meant
+    }
+
+    of_the_bands: List<Text> = [
+      "{ground} in {length} bands",
+      "{ground} in {length} thin bands",
+      "{ground} in bands {length}",
+      "{ground} in bands of {length}",
+      "{length} bands of {ground}",
+      "bands of {length} {ground}",
+      "{length}, bands of {ground}",
+      "{length} bands, {ground}",
+      "in bands, {length} of {ground}",
+    ]
+    for words in of_the_bands {
+      // It's no help to give the patch a length as well, or to say "in bands" again.
+      for patch in [words, "30 m of {words}", "wide in {words}", "{words} in bands"] {
+        expect_refused("{neighbor}{patch}, 9 m of salt", "the width of bands can't be set")
+      }
+    }
+  }
+}
+
 test "any text is read or refused" (text: Text) {
   _ = parse(text) catch _ { return }
 }
