@@ -10,6 +10,7 @@ pub type Mistake =
   | unnamed_piece(Text)
   | unclear_dot
   | second_ground(Text)
+  | band_width
   | unfinished
   | growth_on_salt
   | too_long
@@ -28,6 +29,8 @@ pub fn Mistake.message(self) -> Text {
     :unclear_dot => "the dot in \"m. of\" might end a patch. Leave it out, "
       + "or put a comma between two patches"
     :second_ground(word) => "\"{word}\" names more ground. Put a comma between two patches"
+    :band_width => "the width of bands can't be set. To set the patch's length, put it first, "
+      + "as in \"30 m of reeds in bands\""
     :unfinished => "the last patch needs feather grass, wormwood, reeds, a hollow or a salt flat"
     :growth_on_salt => "nothing grows on a salt flat. Put a comma between two patches"
     :too_long => "a WAV file can't hold a race of more than {max_metres} m"
@@ -57,9 +60,10 @@ type Meaning =
   | filler
 
 fn Meaning.is_ground(self) -> Bool { self is :plant(_) | :grass | :hollow | :salt }
+fn Meaning.is_length(self) -> Bool { self is :extent(_) | :metres(_) }
 
 fn Meaning.is_detail(self) -> Bool {
-  self is :bands | :stature(_) | :density(_) | :moisture(_) | :extent(_) | :metres(_)
+  @is_length() or self is :bands | :stature(_) | :density(_) | :moisture(_)
 }
 
 data Word { text: Text, meaning: Meaning }
@@ -211,13 +215,34 @@ fn second_ground(clause: [Word]) -> Text? {
   clause[extra].text
 }
 
+// Whether a length could be that of the bands, as in "narrow bands of reeds". It's only the patch's
+// if it comes first, and "of" or "in" parts it from "bands".
+fn gives_band_width(words: [Word]) -> Bool {
+  bands = words.find_where(word => word.text == "bands") else return false
+  link = words[..bands].find_last_where(word => word.text is "of" | "in") else 0
+  words[link..].any(word => word.meaning.is_length())
+}
+
+// Takes all of a patch's words, including any stray ones that join it.
+fn read_patch(words: [Word]) -> Patch {
+  // If a comma is missing, a length after "bands" may be the next patch's, so ask for the comma.
+  extra_ground = second_ground(words)
+  if extra_ground is none and gives_band_width(words) { fail Mistake.band_width }
+
+  var phrase = Phrase {}
+  for word in words { phrase.add(word) }
+  patch = phrase.patch()
+  if extra_ground is some(word) { fail Mistake.second_ground(word) }
+  patch
+}
+
 pub fn parse(description: Str) -> List<Patch> {
   claim if succeeds {
     result.size > 0 and steppe.total_metres(result) <= max_metres
   }
 
   words = read_words(description)
-  var patches = List<Patch>(), phrase = Phrase {}, start = 0
+  var patches = List<Patch>(), pending = List<Word>(), start = 0
 
   // At the start or after "then", a detail can only mean the next patch, as in "tall, dry reeds".
   var points_ahead = true
@@ -237,17 +262,16 @@ pub fn parse(description: Str) -> List<Patch> {
     }
 
     if has_unclear_dot(clause) { fail Mistake.unclear_dot }
-    for word in clause { phrase.add(word) }
+    pending.extend(clause)
     if names_ground(clause) {
-      patches.push(replace(edit phrase, Phrase {}).patch())
-      if second_ground(clause) is some(word) { fail Mistake.second_ground(word) }
+      patches.push(read_patch(replace(edit pending, [])))
       points_ahead = false
     }
 
     if separator.text == "then" { points_ahead = true }
   }
 
-  if phrase != Phrase {} { fail Mistake.unfinished }
+  if pending.any(word => word.meaning.is_detail()) { fail Mistake.unfinished }
   if patches.is_empty() { fail Mistake.empty }
   if steppe.total_metres(patches) > max_metres { fail Mistake.too_long }
   patches

@@ -196,6 +196,8 @@ test "a number is a length only if metres come straight after it" (patch: Patch,
   description = "{around.0} {patch.metres}{unit} {around.1}"
   if around.1.starts_with("grass") {
     expect parse(description) fails :second_ground("grass")  // It's been parted from "feather".
+  } else if around.1 == "bands" or around.0.ends_with("bands") {
+    expect parse(description) fails :band_width
   } else {
     expect parse(description) == [patch]
   }
