@@ -77,6 +77,12 @@ test "the width of bands isn't taken for the patch's length" with scenarios {
   })
 }
 
+test "words with no ground aren't swallowed by the patch after \"then\"" with scenarios {
+  with_tool(() => {
+    expect_refused("'dry feather grass, then 30 m more, then a hollow'", "need their ground")
+  })
+}
+
 test "neither a new argument nor a new line stands for a comma" with scenarios {
   with_tool(() => {
     expect_refused("'dry feather grass' 'a hollow'", "Put a comma between two patches")
