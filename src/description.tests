@@ -265,6 +265,34 @@ test "a patch in bands takes a length that's said of its ground, and none that's
   }
 }
 
+// Returns every way to put up to `limit` of the words in a row.
+fn wordings(words: [Text], limit: Int) -> List<Text> {
+  if limit == 0 { return [""] }
+  var found: List<Text> = [""]
+  for rest in wordings(words, limit - 1) {
+    for word in words { found.push("{word} {rest}") }
+  }
+
+  found
+}
+
+fn reading(description: Str) -> List<Patch>? {
+  parse(description) catch _ { return none }
+}
+
+test "no word is carried past a \"then\", or dropped there or at the end" {
+  first = each("", "sedge, ", "sedge, then ")
+  then = each("then", ", and then,")
+  for words in wordings(["reeds", "tall", "9 m", "some more", "the", ",", "and"], 4) {
+    alone = reading("{first}{words}")
+    followed = reading("{first}{words} {then} a hollow")
+    clauses = "{first}{words}".replace("and", ",").replace("then", ",")
+    last = clauses.split(',').list().last_where(clause => not clause.is_blank()) else continue
+    if not last.contains("reeds") and not last.contains("sedge") { expect alone is none }
+    expect followed == alone.map(patches => patches + parse("a hollow"))
+  }
+}
+
 test "any text is read or refused" (text: Text) {
   _ = parse(text) catch _ { return }
 }
