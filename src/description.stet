@@ -11,7 +11,7 @@ pub type Mistake =
   | unclear_dot
   | second_ground(Text)
   | band_width
-  | unfinished
+  | unfinished(Text)
   | growth_on_salt
   | too_long
 
@@ -31,7 +31,8 @@ pub fn Mistake.message(self) -> Text {
     :second_ground(word) => "\"{word}\" names more ground. Put a comma between two patches"
     :band_width => "the width of bands can't be set. To set the patch's length, put it first, "
       + "as in \"30 m of reeds in bands\""
-    :unfinished => "the last patch needs feather grass, wormwood, reeds, a hollow or a salt flat"
+    :unfinished(words) => "\"{words}\" names no ground. Words before \"then\" or at the end need "
+      + "their ground, as in \"30 m more feather grass, then a hollow\""
     :growth_on_salt => "nothing grows on a salt flat. Put a comma between two patches"
     :too_long => "a WAV file can't hold a race of more than {max_metres} m"
   }
@@ -67,6 +68,8 @@ fn Meaning.is_detail(self) -> Bool {
 }
 
 data Word { text: Text, meaning: Meaning }
+
+fn text_of(words: [Word]) -> Text { words.map(word => word.text).join(" ") }
 
 fn meaning_of(word: Str) -> Meaning? {
   match word {
@@ -197,7 +200,7 @@ fn has_unclear_dot(clause: [Word]) -> Bool {
 fn is_planted_hollow(span: [Word]) -> Bool {
   match (span[0].meaning, span[span.size - 1].meaning) {
     (:hollow, :plant(_) | :grass) => span[1].text == "of"
-    (:plant(_) | :grass, :hollow) => span.map(word => word.text).join(" ").contains(" in a ")
+    (:plant(_) | :grass, :hollow) => text_of(span).contains(" in a ")
     else => false
   }
 }
@@ -236,6 +239,11 @@ fn read_patch(words: [Word]) -> Patch {
   patch
 }
 
+// Words can wait for their ground past any separator but "then", and not past the end.
+fn check_finished(pending: [Word]) {
+  if not pending.is_empty() { fail Mistake.unfinished(text_of(pending)) }
+}
+
 pub fn parse(description: Str) -> List<Patch> {
   claim if succeeds {
     result.size > 0 and steppe.total_metres(result) <= max_metres
@@ -268,10 +276,13 @@ pub fn parse(description: Str) -> List<Patch> {
       points_ahead = false
     }
 
-    if separator.text == "then" { points_ahead = true }
+    if separator.text == "then" {
+      check_finished(pending)
+      points_ahead = true
+    }
   }
 
-  if pending.any(word => word.meaning.is_detail()) { fail Mistake.unfinished }
+  check_finished(pending)
   if patches.is_empty() { fail Mistake.empty }
   if steppe.total_metres(patches) > max_metres { fail Mistake.too_long }
   patches

@@ -66,7 +66,7 @@ test "mistakes are refused" {
   expect parse("reeds wormwood") fails :clash("wormwood")
   expect parse("tall short reeds") fails :clash("short")
   expect parse("reeds, tall") fails :stray("tall")
-  expect parse(each("tall", "reeds, then tall")) fails :unfinished
+  expect parse(each("tall", "reeds, then tall")) fails :unfinished("tall")
   expect parse(each("tall salt", "salt reeds", "salt in bands")) fails :growth_on_salt
 }
 
@@ -90,6 +90,13 @@ test "the first stray word is quoted, even if it also clashes" {
 
 test "a \"then\" counts only until the next patch" {
   expect parse("reeds then sedge, tall, wormwood") fails :stray("tall")
+}
+
+test "words that set nothing need their ground too" {
+  words = each("some more, then reeds", "reeds, some more, and then salt", "reeds and some more.")
+  expect_refused(words, "\"some more\" names no ground")
+  expect understood("tall, dry reeds, and then thin, dry wormwood, some more, salt, and then")
+    == "24 m of tall dry reeds, 24 m of thin dry wormwood, 6 m of salt flat"
 }
 
 test "the dot in \"m. of\" is refused where it could split a patch" {
@@ -140,7 +147,10 @@ test "a word that's set apart joins the next patch only if it can't mean the one
 
   description = "{labels(patches[..at])}{if at > 0 { before } else { "" }}{word}{after}reeds, "
     + labels(patches[at..])
-  if at == 0 or before.lower_ascii().contains("then") {
+  points_ahead = at == 0 or before.lower_ascii().contains("then")
+  if points_ahead and after == " then " {
+    expect_refused(description, "\"{word}\" names no ground")
+  } else if points_ahead {
     meant = parse("{word} {if after.contains("thin") { "thin" } else { "" }} reeds")
     expect parse(description) == patches[..at] + meant + patches[at..]
   } else {
