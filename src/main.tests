@@ -83,6 +83,13 @@ test "words with no ground aren't swallowed by the patch after \"then\"" with sc
   })
 }
 
+test "a height isn't taken for the patch's length" with scenarios {
+  with_tool(() => {
+    expect_refused("'feather grass, reeds 3 m tall'", "\"tall\"")
+    expect_refused("'3 m high reeds'", "a height can't be given in metres")
+  })
+}
+
 test "neither a new argument nor a new line stands for a comma" with scenarios {
   with_tool(() => {
     expect_refused("'dry feather grass' 'a hollow'", "Put a comma between two patches")
