@@ -275,6 +275,29 @@ test "a patch in bands takes a length that's said of its ground, and none that's
   }
 }
 
+test "a patch takes metres that say how long it is, and none that say how tall" {
+  metres = each("3m", "3 m", "3 metre", "3 Metres", "3 meter", "3 meters\n")
+  tall = each("tall", "high")
+  for around in ["reeds _", "_ reeds", "_, dry reeds", "a hollow of _ sedge", "reeds _ in bands"] {
+    for neighbor in ["", "salt, then "] {
+      for rest in ["", "30 m of ", "wide ", "short "] {
+        words = around.replace("_", "{metres} {tall}")
+        expect_refused("{neighbor}{rest}{words}", "\"{tall}\" follows metres")
+      }
+
+      for link in ["of", "long", "wide", "dry"] {
+        words = around.replace("_", "{metres} {link} {tall}")
+        expect understood("{neighbor}{words}").contains("3 m of tall ")
+      }
+    }
+  }
+
+  for between in [", ", ". ", "; ", " and ", " with ", " then "] {
+    expect understood("reeds {metres.trim()}{between}{tall} wormwood")
+      == "3 m of reeds, 24 m of tall wormwood"
+  }
+}
+
 // Returns every way to put up to `limit` of the words in a row.
 fn wordings(words: [Text], limit: Int) -> List<Text> {
   if limit == 0 { return [""] }
