@@ -5,6 +5,7 @@ pub type Mistake =
   | empty
   | unknown_word(Text)
   | bad_length(Text)
+  | height_in_metres(Text)
   | clash(Text)
   | stray(Text)
   | unnamed_piece(Text)
@@ -21,6 +22,8 @@ pub fn Mistake.message(self) -> Text {
     :unknown_word(word) => "\"{word}\" isn't a word for land. --help lists the words"
     :bad_length(word) => "\"{word}\" isn't a length. Give whole metres from 1 to {max_metres}, "
       + "as in \"1200 m of reeds\""
+    :height_in_metres(word) => "\"{word}\" follows metres, but a height can't be given in metres. "
+      + "They give the patch's length, as in \"30 m of tall reeds\""
     :clash(word) => "\"{word}\" clashes with an earlier word. Put a comma between two patches"
     :stray(word) => "\"{word}\" is set apart from any ground. Put it with its ground, "
       + "as in \"tall dry reeds in bands\""
@@ -175,6 +178,9 @@ fn read_words(description: Str) -> List<Word> {
     } else {
       meaning_of(text) else fail Mistake.unknown_word(spelling)
     }
+
+    follows_metres = words.last()?.meaning is some(:metres(_) | :unit)
+    if meaning is :stature(:tall) and follows_metres { fail Mistake.height_in_metres(text) }
 
     words.push(Word { text, meaning })
     if spelling.ends_with(".") {

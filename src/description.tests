@@ -208,6 +208,8 @@ test "a number is a length only if metres come straight after it" (patch: Patch,
     expect parse(description) fails :second_ground("grass")  // It's been parted from "feather".
   } else if around.1 == "bands" or around.0.ends_with("bands") {
     expect parse(description) fails :band_width
+  } else if around.1.starts_with("tall") {
+    expect parse(description) fails :height_in_metres("tall")
   } else {
     expect parse(description) == [patch]
   }
