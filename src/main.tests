@@ -162,6 +162,29 @@ fn expect_prints(command: Str, stdout: Str) {
   })
 }
 
+test "\"a metre of\" is one metre, and metres with no number are refused" with scenarios {
+  with_tool(() => {
+    expect_refused("'some metres of reeds'", "\"metres\"")
+    expect run_command("'dry feather grass, a metre of salt, dry wormwood'") == CommandResult {
+      exit_code: 0,
+      stdout: """
+        The land, from left to right:
+              0 m  24 m of dry feather grass
+             24 m  1 m of salt flat
+             25 m  24 m of dry wormwood
+
+        The race:
+            0.0 s     0 m  The gust sets off.
+            1.0 s     0 m  The fire is lit.
+            5.2 s    27 m  An ember leaps 3 m and steals the lead.
+
+        The fire wins at 8.5 s, by 5.6 m.
+
+        """,
+    }
+  })
+}
+
 test "a search lists the best three races, and tells the first" with scenarios {
   expect_prints(
     "'dry feather grass, a hollow, 40 m of tall dry reeds' --find",
