@@ -328,6 +328,32 @@ test "no word is carried past a \"then\", or dropped there or at the end" {
   }
 }
 
+test "each word for metres gives its patch a length, or else is refused" {
+  unit = each("m", "metre", "metres", "meter", "meters")
+  is_singular = unit is "metre" | "meter"
+  around = each("_ of reeds", "reeds _", "reeds _.", "salt, then _, reeds")
+  for opening in wordings(["a", "a,", "a.", "an", "some", "wide", "7m", "7 m"], 2) {
+    description = around.replace("_", "{opening}{unit}")
+    if not (is_singular and opening.ends_with("a ")) {
+      expect_refused(description, "\"{unit}\" has no number")
+    }
+  }
+
+  expect_refused(around.replace("_", "7. {unit}"), "\"{unit}\" has no number")
+  expect understood(around.replace("_", "7 {unit}")).ends_with("7 m of reeds")
+  if is_singular {
+    expect understood(around.replace("_", "A\n{unit}")).ends_with("1 m of reeds")
+  }
+}
+
+test "\"a metre\" is read or refused just as \"1 metre\" is, among any words" {
+  unit = each("metre", "meter", "metre.")
+  after = each(wordings(["of", "reeds", "hollow", "bands", "tall", ",", "then"], 2))
+  for before in wordings(["reeds", "in", "a", "bands", "2 m", ",", "then"], 2) {
+    expect refusal("{before}a {unit} {after}") == refusal("{before}1 {unit} {after}")
+  }
+}
+
 test "any text is read or refused" (text: Text) {
   _ = parse(text) catch _ { return }
 }
