@@ -17,7 +17,7 @@
    description is refused.
 8. From the story alone, I can tell who leads at every moment.
 9. Without `--loudness`, a description that's still accepted, and each ready-made course, goes on
-   saving the same sound, byte for byte.
+   saving the same sound, byte for byte. "A metre" saves the same sound as "1 metre".
 10. The options on a line that `--find` lists, on the same land without `--find`, give the result on
     that line. The first line's give the same story and, with the same `--loudness` or none both
     times, the same sound, byte for byte.
@@ -46,6 +46,9 @@
 - The head start counts in whole milliseconds. It's at most 7 hours, which outlasts any race.
 - An unknown word is refused and not skipped, and so are two that clash, such as "tall short".
 - A number needs "m" or "metres" after it, so "2 hollows" and "1,200 m" are refused.
+- "30. m" and "30m metres" are refused, since a dot or an "m" parts the last word from the number.
+- The "a" of "a metre" is the number 1, and a message quotes it so. It doesn't make an "in a", so
+  "reeds in a metre wide hollow" is refused.
 - Only the dot in "m. of" or "30m. of" is no separator. The one in "10 m. wide" or "metres. of" is.
 - An "m. of" that stands between a patch's ground and more of its words is refused, as in "a hollow
   of 10 m. of reeds".

@@ -5,6 +5,7 @@ pub type Mistake =
   | empty
   | unknown_word(Text)
   | bad_length(Text)
+  | no_number(Text)
   | height_in_metres(Text)
   | clash(Text)
   | stray(Text)
@@ -22,6 +23,8 @@ pub fn Mistake.message(self) -> Text {
     :unknown_word(word) => "\"{word}\" isn't a word for land. --help lists the words"
     :bad_length(word) => "\"{word}\" isn't a length. Give whole metres from 1 to {max_metres}, "
       + "as in \"1200 m of reeds\""
+    :no_number(unit) =>
+      "\"{unit}\" has no number straight before it. Give one, " + "as in \"30 m of reeds\""
     :height_in_metres(word) => "\"{word}\" follows metres, but a height can't be given in metres. "
       + "They give the patch's length, as in \"30 m of tall reeds\""
     :clash(word) => "\"{word}\" clashes with an earlier word. Put a comma between two patches"
@@ -166,23 +169,33 @@ fn parse_metres(word: Str, next_word: Str) -> Metres {
   Metres.of(number) else fail Mistake.bad_length(word)
 }
 
-// Each comma and each dot is a word of its own, and the last word is always a comma.
+// Checks that a unit has its number, and that metres don't give a height.
+fn check_metres(previous: read Word?, word: Word) {
+  follows_number = previous is some(number) and number.text.to_int() is not none
+  if word.meaning is :unit and not follows_number { fail Mistake.no_number(word.text) }
+
+  follows_metres = previous?.meaning is some(:metres(_) | :unit)
+  if word.meaning is :stature(:tall) and follows_metres { fail Mistake.height_in_metres(word.text) }
+}
+
+// Each comma and each dot is a word of its own, and the last word is always a comma. "A metre"
+// becomes "1 metre" here, so that no later rule can tell them apart.
 fn read_words(description: Str) -> List<Word> {
   spaced = "{description},".lower_ascii().replace(";", ",").replace(",", " , ")
   spellings = spaced.words().list()
   var words = List<Word>()
   for at, spelling in spellings {
-    text = spelling.trim_suffix(".")
+    is_one = spelling == "a" and spellings[at + 1].trim_suffix(".") is "metre" | "meter"
+    text = if is_one { "1" } else { spelling.trim_suffix(".") }
     meaning = if text.bytes.any(byte => byte.is_digit()) {
       Meaning.metres(parse_metres(text, spellings[at + 1].trim_suffix(".")))
     } else {
       meaning_of(text) else fail Mistake.unknown_word(spelling)
     }
 
-    follows_metres = words.last()?.meaning is some(:metres(_) | :unit)
-    if meaning is :stature(:tall) and follows_metres { fail Mistake.height_in_metres(text) }
-
-    words.push(Word { text, meaning })
+    word = Word { text, meaning }
+    check_metres(words.last(), word)
+    words.push(word)
     if spelling.ends_with(".") {
       is_unit_dot = text.ends_with("m") and spellings[at + 1].trim_suffix(".") == "of"
       words.push(Word { text: ".", meaning: if is_unit_dot { :unit_dot } else { :separator } })
