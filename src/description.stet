@@ -24,7 +24,7 @@ pub fn Mistake.message(self) -> Text {
     :bad_length(word) => "\"{word}\" isn't a length. Give whole metres from 1 to {max_metres}, "
       + "as in \"1200 m of reeds\""
     :no_number(unit) =>
-      "\"{unit}\" has no number straight before it. Give one, " + "as in \"30 m of reeds\""
+      "\"{unit}\" has no number straight before it. Give one, as in \"30 m of reeds\""
     :height_in_metres(word) => "\"{word}\" follows metres, but a height can't be given in metres. "
       + "They give the patch's length, as in \"30 m of tall reeds\""
     :clash(word) => "\"{word}\" clashes with an earlier word. Put a comma between two patches"
@@ -35,7 +35,7 @@ pub fn Mistake.message(self) -> Text {
     :unclear_dot => "the dot in \"m. of\" might end a patch. Leave it out, "
       + "or put a comma between two patches"
     :second_ground(word) => "\"{word}\" names more ground. Put a comma between two patches"
-    :band_width => "the width of bands can't be set. To set the patch's length, put it first, "
+    :band_width => "the width of bands can't be set. Give only the whole patch's length, "
       + "as in \"30 m of reeds in bands\""
     :unfinished(words) => "\"{words}\" names no ground. Words before \"then\" or at the end need "
       + "their ground, as in \"30 m more feather grass, then a hollow\""

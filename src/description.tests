@@ -333,10 +333,8 @@ test "each word for metres gives its patch a length, or else is refused" {
   is_singular = unit is "metre" | "meter"
   around = each("_ of reeds", "reeds _", "reeds _.", "salt, then _, reeds")
   for opening in wordings(["a", "a,", "a.", "an", "some", "wide", "7m", "7 m"], 2) {
-    description = around.replace("_", "{opening}{unit}")
-    if not (is_singular and opening.ends_with("a ")) {
-      expect_refused(description, "\"{unit}\" has no number")
-    }
+    if is_singular and opening.ends_with("a ") { continue }  // "A metre" is a length.
+    expect_refused(around.replace("_", "{opening}{unit}"), "\"{unit}\" has no number")
   }
 
   expect_refused(around.replace("_", "7. {unit}"), "\"{unit}\" has no number")
