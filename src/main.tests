@@ -185,6 +185,29 @@ test "\"a metre of\" is one metre, and metres with no number are refused" with s
   })
 }
 
+test "lengths that can only be a patch's own are all raced" with scenarios {
+  expect_prints(
+    "'Narrow, dry reeds in bands, salt flats 2 m, tall wormwood, and then a damp patch of sedge "
+      + "3 m long, 30 m of tall dry reed beds in bands'",
+    """
+      The land, from left to right:
+            0 m  12 m of dry reeds in bands
+           12 m  2 m of salt flat
+           14 m  24 m of tall wormwood
+           38 m  3 m of damp sedge
+           41 m  30 m of tall dry reeds in bands
+
+      The race:
+          0.0 s     0 m  The gust sets off.
+          1.0 s     0 m  The fire is lit.
+          3.5 s    16 m  An ember leaps 5 m and steals the lead.
+
+      The fire wins at 12.7 s, by 13.2 m.
+
+      """,
+  )
+}
+
 test "a search lists the best three races, and tells the first" with scenarios {
   expect_prints(
     "'dry feather grass, a hollow, 40 m of tall dry reeds' --find",
