@@ -1,10 +1,12 @@
 # Notes
 
 ## Open questions about the spec
-- What should happen when a race would clip at the loudness that was asked for? Most would at -20 dB.
-  The ticket says to reach it by one factor, and SPEC.md says that a race is free of clipping. For
-  now rule 6 wins: the race is saved as loud as it safely can be, the last line gives that loudness,
-  a warning goes to standard error, and the exit code is 0. Should it be refused instead?
+The owner's rules accept each of these, and they read as they always have. Each may not be what was
+meant (rule 7). Should they be refused?
+- "Dry feather grass, then 30 m more, a hollow" has a 30 m hollow, and "reeds, some more, wormwood"
+  has no more reeds. No "then" comes between those words and the next ground.
+- "Dry feather grass flats" and "reeds a damp patch" are each one patch, though a comma may be missing.
+- "Reeds 3 m short", "reeds 3 m low" and "3 m, tall reeds" are each 3 m long.
 
 ## Rules that must always hold
 1. I never hear the wind while the fire is ahead, and I do hear it when it leads through grass.
