@@ -5,7 +5,8 @@ The owner's rules accept each of these, and they read as they always have. Each 
 meant (rule 7). Should they be refused?
 - "Dry feather grass, then 30 m more, a hollow" has a 30 m hollow, and "reeds, some more, wormwood"
   has no more reeds. No "then" comes between those words and the next ground.
-- "Dry feather grass flats" and "reeds a damp patch" are each one patch, though a comma may be missing.
+- "Dry feather grass flats" and "reeds a damp patch" are each one patch, though a comma may be
+  missing.
 - "Reeds 3 m short", "reeds 3 m low" and "3 m, tall reeds" are each 3 m long.
 
 ## Rules that must always hold
