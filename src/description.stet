@@ -49,6 +49,7 @@ table Extent | percent: Int {
   wide       | 200
 }
 
+// All that the rules need to know about a word.
 type Meaning =
   | plant(Plant)
   | grass
@@ -56,23 +57,30 @@ type Meaning =
   | salt
   | piece  // This is a word like "patch" or "flats", which doesn't say what the ground is.
   | bands
+  | banded
   | stature(Stature)
   | density(Density)
   | moisture(Moisture)
   | extent(Extent)
-  | metres(Metres)
+  | metres(Metres)  // This is a number with its unit, as in "30m".
+  | number(Metres)  // This is the "30" of "30 m".
   | unit
   | unit_dot  // This is the dot in "m. of", which is no separator.
   | separator
+  | then  // This separates too, and no word can wait past it for its ground.
+  | word_of
+  | word_in
+  | word_a
   | filler
 
 fn Meaning.is_ground(self) -> Bool { self is :plant(_) | :grass | :hollow | :salt }
-fn Meaning.is_length(self) -> Bool { self is :extent(_) | :metres(_) }
+fn Meaning.is_length(self) -> Bool { self is :extent(_) | :metres(_) | :number(_) }
 
 fn Meaning.is_detail(self) -> Bool {
-  @is_length() or self is :bands | :stature(_) | :density(_) | :moisture(_)
+  @is_length() or self is :bands | :banded | :stature(_) | :density(_) | :moisture(_)
 }
 
+// The text is only for quoting in a message.
 data Word { text: Text, meaning: Meaning }
 
 fn text_of(words: [Word]) -> Text { words.map(word => word.text).join(" ") }
@@ -87,7 +95,8 @@ fn meaning_of(word: Str) -> Meaning? {
     "hollow" | "hollows" => :hollow
     "salt" => :salt
     "flat" | "flats" | "bed" | "beds" | "patch" | "stretch" => :piece
-    "bands" | "banded" => :bands
+    "bands" => :bands
+    "banded" => :banded
     "short" | "low" => :stature(:short)
     "tall" | "high" => :stature(:tall)
     "thin" | "sparse" => :density(:thin)
@@ -97,8 +106,12 @@ fn meaning_of(word: Str) -> Meaning? {
     "narrow" | "small" => :extent(:narrow)
     "wide" | "long" => :extent(:wide)
     "m" | "metre" | "metres" | "meter" | "meters" => :unit
-    "," | "and" | "then" | "with" => :separator
-    "a" | "an" | "the" | "of" | "in" | "some" | "more" => :filler
+    "," | "and" | "with" => :separator
+    "then" => :then
+    "of" => :word_of
+    "in" => :word_in
+    "a" => :word_a
+    "an" | "the" | "some" | "more" => :filler
     else => none
   }
 }
@@ -128,13 +141,13 @@ fn Phrase.add(edit self, word: Word) {
     :grass => @says_grass = true
     :hollow => @is_hollow = true
     :salt => @is_salt = true
-    :bands => @is_banded = true
+    :bands | :banded => @is_banded = true
     :stature(stature) => set_once(edit @stature, stature, word.text)
     :density(density) => set_once(edit @density, density, word.text)
     :moisture(moisture) => set_once(edit @moisture, moisture, word.text)
     :extent(extent) => set_once(edit @extent, extent, word.text)
-    :metres(metres) => set_once(edit @metres, metres, word.text)
-    :piece | :unit | :unit_dot | :separator | :filler => {}
+    :metres(metres) | :number(metres) => set_once(edit @metres, metres, word.text)
+    :piece | :unit | :unit_dot | :separator | :then | :word_of | :word_in | :word_a | :filler => {}
   }
 }
 
@@ -162,19 +175,20 @@ fn Phrase.patch(self) -> Patch {
 
 // Reads "30m", or the "30" of "30 m". A number with no unit may be a count, as in "2 hollows", or
 // a piece of "1,200 m".
-fn parse_metres(word: Str, next_word: Str) -> Metres {
-  has_unit = word.ends_with("m") or meaning_of(next_word) == :unit
-  if not has_unit { fail Mistake.bad_length(word) }
+fn read_number(word: Str, next_word: Str) -> Meaning {
   number = word.trim_suffix("m").to_int() else fail Mistake.bad_length(word)
-  Metres.of(number) else fail Mistake.bad_length(word)
+  metres = Metres.of(number) else fail Mistake.bad_length(word)
+  if word.ends_with("m") { return :metres(metres) }
+  if meaning_of(next_word) != :unit { fail Mistake.bad_length(word) }
+  :number(metres)
 }
 
 // Checks that a unit has its number, and that metres don't give a height.
-fn check_metres(previous: read Word?, word: Word) {
-  follows_number = previous is some(number) and number.text.to_int() is not none
+fn check_metres(previous: Meaning?, word: Word) {
+  follows_number = previous is some(:number(_))
   if word.meaning is :unit and not follows_number { fail Mistake.no_number(word.text) }
 
-  follows_metres = previous?.meaning is some(:metres(_) | :unit)
+  follows_metres = previous is some(:metres(_) | :unit)
   if word.meaning is :stature(:tall) and follows_metres { fail Mistake.height_in_metres(word.text) }
 }
 
@@ -188,13 +202,13 @@ fn read_words(description: Str) -> List<Word> {
     is_one = spelling == "a" and spellings[at + 1].trim_suffix(".") is "metre" | "meter"
     text = if is_one { "1" } else { spelling.trim_suffix(".") }
     meaning = if text.bytes.any(byte => byte.is_digit()) {
-      Meaning.metres(parse_metres(text, spellings[at + 1].trim_suffix(".")))
+      read_number(text, spellings[at + 1].trim_suffix("."))
     } else {
       meaning_of(text) else fail Mistake.unknown_word(spelling)
     }
 
     word = Word { text, meaning }
-    check_metres(words.last(), word)
+    check_metres(words.last()?.meaning, word)
     words.push(word)
     if spelling.ends_with(".") {
       is_unit_dot = text.ends_with("m") and spellings[at + 1].trim_suffix(".") == "of"
@@ -215,11 +229,19 @@ fn has_unclear_dot(clause: [Word]) -> Bool {
   clause[ground + dot..].any(word => word.meaning.is_ground() or word.meaning.is_detail())
 }
 
+fn says_in_a(words: [Word]) -> Bool {
+  for at in 1..words.size {
+    if words[at - 1].meaning is :word_in and words[at].meaning is :word_a { return true }
+  }
+
+  false
+}
+
 // Whether the words from one naming to the next are like "hollow of reeds" or "reeds in a hollow".
 fn is_planted_hollow(span: [Word]) -> Bool {
   match (span[0].meaning, span[span.size - 1].meaning) {
-    (:hollow, :plant(_) | :grass) => span[1].text == "of"
-    (:plant(_) | :grass, :hollow) => text_of(span).contains(" in a ")
+    (:hollow, :plant(_) | :grass) => span[1].meaning is :word_of
+    (:plant(_) | :grass, :hollow) => says_in_a(span)
     else => false
   }
 }
@@ -240,8 +262,8 @@ fn second_ground(clause: [Word]) -> Text? {
 // Whether a length could be that of the bands, as in "narrow bands of reeds". It's only the patch's
 // if it comes first, and "of" or "in" parts it from "bands".
 fn gives_band_width(words: [Word]) -> Bool {
-  bands = words.find_where(word => word.text == "bands") else return false
-  link = words[..bands].find_last_where(word => word.text is "of" | "in") else 0
+  bands = words.find_where(word => word.meaning is :bands) else return false
+  link = words[..bands].find_last_where(word => word.meaning is :word_of | :word_in) else 0
   words[link..].any(word => word.meaning.is_length())
 }
 
@@ -274,7 +296,7 @@ pub fn parse(description: Str) -> List<Patch> {
   // At the start or after "then", a detail can only mean the next patch, as in "tall, dry reeds".
   var points_ahead = true
   for end, separator in words {
-    if separator.meaning is not :separator { continue }
+    if separator.meaning is not :separator | :then { continue }
     clause = words[start..end]
     start = end + 1
 
@@ -295,7 +317,7 @@ pub fn parse(description: Str) -> List<Patch> {
       points_ahead = false
     }
 
-    if separator.text == "then" {
+    if separator.meaning is :then {
       check_finished(pending)
       points_ahead = true
     }
