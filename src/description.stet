@@ -192,28 +192,41 @@ fn check_metres(previous: Meaning?, word: Word) {
   if word.meaning is :stature(:tall) and follows_metres { fail Mistake.height_in_metres(word.text) }
 }
 
-// Each comma and each dot is a word of its own, and the last word is always a comma. "A metre"
-// becomes "1 metre" here, so that no later rule can tell them apart.
+// Splits the text at its spaces. Each comma is a spelling of its own, but a dot stays on its word.
+fn spellings_of(description: Str) -> List<Text> {
+  spaced = description.lower_ascii().replace(";", ",").replace(",", " , ")
+  spaced.words().map(spelling => "{spelling}")
+}
+
+// "A metre" becomes "1 metre" here, so that no later rule can tell them apart.
+fn read_word(spelling: Str, next_word: Str) -> Word {
+  is_one = spelling == "a" and next_word is "metre" | "meter"
+  text = if is_one { "1" } else { spelling.trim_suffix(".") }
+  meaning = if text.bytes.any(byte => byte.is_digit()) {
+    read_number(text, next_word)
+  } else {
+    meaning_of(text) else fail Mistake.unknown_word(spelling)
+  }
+
+  Word { text, meaning }
+}
+
+// Reads the dot that ends this spelling. It's a full stop, except in "m. of" or "30m. of".
+fn read_dot(spelling: Str, next_word: Str) -> Word {
+  is_unit_dot = spelling.ends_with("m.") and meaning_of(next_word) == :word_of
+  Word { text: ".", meaning: if is_unit_dot { :unit_dot } else { :separator } }
+}
+
+// Each comma and each dot is a word of its own.
 fn read_words(description: Str) -> List<Word> {
-  spaced = "{description},".lower_ascii().replace(";", ",").replace(",", " , ")
-  spellings = spaced.words().list()
+  spellings = spellings_of(description)
   var words = List<Word>()
   for at, spelling in spellings {
-    is_one = spelling == "a" and spellings[at + 1].trim_suffix(".") is "metre" | "meter"
-    text = if is_one { "1" } else { spelling.trim_suffix(".") }
-    meaning = if text.bytes.any(byte => byte.is_digit()) {
-      read_number(text, spellings[at + 1].trim_suffix("."))
-    } else {
-      meaning_of(text) else fail Mistake.unknown_word(spelling)
-    }
-
-    word = Word { text, meaning }
+    next_word = spellings.get(at + 1)?.trim_suffix(".") else ""
+    word = read_word(spelling, next_word)
     check_metres(words.last()?.meaning, word)
     words.push(word)
-    if spelling.ends_with(".") {
-      is_unit_dot = text.ends_with("m") and spellings[at + 1].trim_suffix(".") == "of"
-      words.push(Word { text: ".", meaning: if is_unit_dot { :unit_dot } else { :separator } })
-    }
+    if spelling.ends_with(".") { words.push(read_dot(spelling, next_word)) }
   }
 
   words
@@ -223,10 +236,10 @@ fn read_words(description: Str) -> List<Word> {
 fn names_ground(clause: [Word]) -> Bool { clause.any(word => word.meaning.is_ground()) }
 
 // In "a hollow of 10 m. of reeds", the dot decides whether there's one patch or two.
-fn has_unclear_dot(clause: [Word]) -> Bool {
-  ground = clause.find_where(word => word.meaning.is_ground()) else return false
-  dot = clause[ground..].find_where(word => word.meaning is :unit_dot) else return false
-  clause[ground + dot..].any(word => word.meaning.is_ground() or word.meaning.is_detail())
+fn has_unclear_dot(words: [Word]) -> Bool {
+  ground = words.find_where(word => word.meaning.is_ground()) else return false
+  dot = words[ground..].find_where(word => word.meaning is :unit_dot) else return false
+  words[ground + dot..].any(word => word.meaning.is_ground() or word.meaning.is_detail())
 }
 
 fn says_in_a(words: [Word]) -> Bool {
@@ -247,16 +260,16 @@ fn is_planted_hollow(span: [Word]) -> Bool {
 }
 
 // Returns the word that names a second piece of ground, if there is one.
-fn second_ground(clause: [Word]) -> Text? {
+fn second_ground(words: [Word]) -> Text? {
   var namings = List<Int>()
-  for at, word in clause {
-    ends_a_name = word.meaning is :grass and at > 0 and clause[at - 1].meaning is :plant(_)
+  for at, word in words {
+    ends_a_name = word.meaning is :grass and at > 0 and words[at - 1].meaning is :plant(_)
     if word.meaning.is_ground() and not ends_a_name { namings.push(at) }
   }
 
   [first, second, ..] = namings else return none
-  extra = if is_planted_hollow(clause[first..=second]) { try namings.get(2) } else { second }
-  clause[extra].text
+  extra = if is_planted_hollow(words[first..=second]) { try namings.get(2) } else { second }
+  words[extra].text
 }
 
 // Whether a length could be that of the bands, as in "narrow bands of reeds". It's only the patch's
@@ -267,8 +280,10 @@ fn gives_band_width(words: [Word]) -> Bool {
   words[link..].any(word => word.meaning.is_length())
 }
 
-// Takes all of a patch's words, including any stray ones that join it.
+// Takes all of a patch's words, including any that waited for it.
 fn read_patch(words: [Word]) -> Patch {
+  if has_unclear_dot(words) { fail Mistake.unclear_dot }
+
   // If a comma is missing, a length after "bands" may be the next patch's, so ask for the comma.
   extra_ground = second_ground(words)
   if extra_ground is none and gives_band_width(words) { fail Mistake.band_width }
@@ -280,9 +295,33 @@ fn read_patch(words: [Word]) -> Patch {
   patch
 }
 
-// Words can wait for their ground past any separator but "then", and not past the end.
-fn check_finished(pending: [Word]) {
-  if not pending.is_empty() { fail Mistake.unfinished(text_of(pending)) }
+// Checks that a clause which names no ground can wait for the next one that does. Its details can
+// only wait if they can't mean the patch before, so "tall, reeds" is read and "reeds, tall" isn't.
+fn check_can_wait(clause: [Word], follows_a_patch: Bool) {
+  if clause.first_where(word => word.meaning is :piece) is some(piece) {
+    fail Mistake.unnamed_piece(piece.text)
+  }
+
+  if follows_a_patch and clause.first_where(word => word.meaning.is_detail()) is some(stray) {
+    fail Mistake.stray(stray.text)
+  }
+}
+
+// A leg is the words between one "then" and the next. No word is carried out of its leg.
+fn read_leg(leg: [Word]) -> List<Patch> {
+  var patches = List<Patch>(), waiting = List<Word>()
+  for clause in leg.split_where(word => word.meaning is :separator) {
+    waiting.extend(clause)
+    if names_ground(clause) {
+      patches.push(read_patch(waiting))
+      waiting.clear()
+    } else {
+      check_can_wait(clause, follows_a_patch: not patches.is_empty())
+    }
+  }
+
+  if not waiting.is_empty() { fail Mistake.unfinished(text_of(waiting)) }
+  patches
 }
 
 pub fn parse(description: Str) -> List<Patch> {
@@ -291,39 +330,7 @@ pub fn parse(description: Str) -> List<Patch> {
   }
 
   words = read_words(description)
-  var patches = List<Patch>(), pending = List<Word>(), start = 0
-
-  // At the start or after "then", a detail can only mean the next patch, as in "tall, dry reeds".
-  var points_ahead = true
-  for end, separator in words {
-    if separator.meaning is not :separator | :then { continue }
-    clause = words[start..end]
-    start = end + 1
-
-    if not names_ground(clause) {
-      if clause.first_where(word => word.meaning is :piece) is some(piece) {
-        fail Mistake.unnamed_piece(piece.text)
-      }
-
-      if not points_ahead and clause.first_where(word => word.meaning.is_detail()) is some(stray) {
-        fail Mistake.stray(stray.text)
-      }
-    }
-
-    if has_unclear_dot(clause) { fail Mistake.unclear_dot }
-    pending.extend(clause)
-    if names_ground(clause) {
-      patches.push(read_patch(replace(edit pending, [])))
-      points_ahead = false
-    }
-
-    if separator.meaning is :then {
-      check_finished(pending)
-      points_ahead = true
-    }
-  }
-
-  check_finished(pending)
+  patches = words.split_where(word => word.meaning is :then).flat_map(leg => read_leg(leg))
   if patches.is_empty() { fail Mistake.empty }
   if steppe.total_metres(patches) > max_metres { fail Mistake.too_long }
   patches
