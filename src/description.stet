@@ -173,6 +173,13 @@ fn Phrase.patch(self) -> Patch {
   Patch { metres: @metres else (usual_metres * percent / 100), ground: @ground() }
 }
 
+// Fails if two of the words clash, or if they have something grow on salt.
+fn patch_of(words: [Word]) -> Patch {
+  var phrase = Phrase {}
+  for word in words { phrase.add(word) }
+  phrase.patch()
+}
+
 // Reads "30m", or the "30" of "30 m". A number with no unit may be a count, as in "2 hollows", or
 // a piece of "1,200 m".
 fn read_number(word: Str, next_word: Str) -> Meaning {
@@ -280,19 +287,22 @@ fn gives_band_width(words: [Word]) -> Bool {
   words[link..].any(word => word.meaning.is_length())
 }
 
-// Takes all of a patch's words, including any that waited for it.
+// Returns the mistake in words that name a second ground. A clash, or growth on salt, comes before
+// the naming itself. Each asks for the same comma, and says more about why.
+fn missing_comma(words: [Word], second_naming: Str) -> Mistake {
+  _ = patch_of(words) catch mistake { return mistake }
+  :second_ground(second_naming)
+}
+
+// Takes all of a patch's words, including any that waited for it. Whether they're one patch is
+// settled first, since a dot may have been meant to end it, or a comma may be missing. Until then,
+// a length after "bands" could be the next patch's. The bands come before any clash, since a width
+// for them would clash with the patch's length, and a comma wouldn't mend that.
 fn read_patch(words: [Word]) -> Patch {
   if has_unclear_dot(words) { fail Mistake.unclear_dot }
-
-  // If a comma is missing, a length after "bands" may be the next patch's, so ask for the comma.
-  extra_ground = second_ground(words)
-  if extra_ground is none and gives_band_width(words) { fail Mistake.band_width }
-
-  var phrase = Phrase {}
-  for word in words { phrase.add(word) }
-  patch = phrase.patch()
-  if extra_ground is some(word) { fail Mistake.second_ground(word) }
-  patch
+  if second_ground(words) is some(naming) { fail missing_comma(words, naming) }
+  if gives_band_width(words) { fail Mistake.band_width }
+  patch_of(words)
 }
 
 // Checks that a clause which names no ground can wait for the next one that does. Its details can

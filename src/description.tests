@@ -112,6 +112,14 @@ test "a patch names its ground only once" {
   expect parse("reeds in a hollow of reeds") fails :second_ground("reeds")
 }
 
+test "a patch with several mistakes is asked for its comma first, and then about its bands" {
+  expect parse("reeds in bands 9 m. of wormwood") fails :unclear_dot
+  expect parse("reeds in bands 9 m of wormwood") fails :clash("wormwood")
+  expect parse("reeds in bands 9 m of salt") fails :growth_on_salt
+  expect parse("reeds in bands 9 m of hollow") fails :second_ground("hollow")
+  expect parse("30 m of reeds in bands 9 m") fails :band_width
+}
+
 test "a length is whole metres, and the race has to fit in a WAV file" {
   length = each("0", "-5", "2.5", "3km", "80001", "99999999999999999999")
   expect parse("{length} m of reeds") fails :bad_length(_)
