@@ -1,120 +1,7 @@
 // Reads a description such as "dry feather grass, a damp hollow, then 30 m of tall reeds".
+import ./mistakes { Mistake }
 import ./steppe { Density, Ground, Growth, Metres, Moisture, Patch, Plant, Stature, max_metres }
-
-pub type Mistake =
-  | empty
-  | unknown_word(Text)
-  | bad_length(Text)
-  | no_number(Text)
-  | height_in_metres(Text)
-  | clash(Text)
-  | stray(Text)
-  | unnamed_piece(Text)
-  | unclear_dot
-  | second_ground(Text)
-  | band_width
-  | unfinished(Text)
-  | growth_on_salt
-  | too_long
-
-pub fn Mistake.message(self) -> Text {
-  match self {
-    :empty => "describe some land, as in \"feather grass, a hollow, tall reeds\", or see --list"
-    :unknown_word(word) => "\"{word}\" isn't a word for land. --help lists the words"
-    :bad_length(word) => "\"{word}\" isn't a length. Give whole metres from 1 to {max_metres}, "
-      + "as in \"1200 m of reeds\""
-    :no_number(unit) =>
-      "\"{unit}\" has no number straight before it. Give one, as in \"30 m of reeds\""
-    :height_in_metres(word) => "\"{word}\" follows metres, but a height can't be given in metres. "
-      + "They give the patch's length, as in \"30 m of tall reeds\""
-    :clash(word) => "\"{word}\" clashes with an earlier word. Put a comma between two patches"
-    :stray(word) => "\"{word}\" is set apart from any ground. Put it with its ground, "
-      + "as in \"tall dry reeds in bands\""
-    :unnamed_piece(word) => "\"{word}\" doesn't say what the ground is. Name it, "
-      + "as in \"salt flats, reed beds, a damp patch of sedge\""
-    :unclear_dot => "the dot in \"m. of\" might end a patch. Leave it out, "
-      + "or put a comma between two patches"
-    :second_ground(word) => "\"{word}\" names more ground. Put a comma between two patches"
-    :band_width => "the width of bands can't be set. Give only the whole patch's length, "
-      + "as in \"30 m of reeds in bands\""
-    :unfinished(words) => "\"{words}\" names no ground. Words before \"then\" or at the end need "
-      + "their ground, as in \"30 m more feather grass, then a hollow\""
-    :growth_on_salt => "nothing grows on a salt flat. Put a comma between two patches"
-    :too_long => "a WAV file can't hold a race of more than {max_metres} m"
-  }
-}
-
-table Extent | percent: Int {
-  narrow     | 50
-  wide       | 200
-}
-
-// All that the rules need to know about a word.
-type Meaning =
-  | plant(Plant)
-  | grass
-  | hollow
-  | salt
-  | piece  // This is a word like "patch" or "flats", which doesn't say what the ground is.
-  | bands
-  | banded
-  | stature(Stature)
-  | density(Density)
-  | moisture(Moisture)
-  | extent(Extent)
-  | metres(Metres)  // This is a number with its unit, as in "30m".
-  | number(Metres)  // This is the "30" of "30 m".
-  | unit
-  | unit_dot  // This is the dot in "m. of", which is no separator.
-  | separator
-  | then  // This separates too, and no word can wait past it for its ground.
-  | word_of
-  | word_in
-  | word_a
-  | filler
-
-fn Meaning.is_ground(self) -> Bool { self is :plant(_) | :grass | :hollow | :salt }
-fn Meaning.is_length(self) -> Bool { self is :extent(_) | :metres(_) | :number(_) }
-
-fn Meaning.is_detail(self) -> Bool {
-  @is_length() or self is :bands | :banded | :stature(_) | :density(_) | :moisture(_)
-}
-
-// The text is only for quoting in a message.
-data Word { text: Text, meaning: Meaning }
-
-fn text_of(words: [Word]) -> Text { words.map(word => word.text).join(" ") }
-
-fn meaning_of(word: Str) -> Meaning? {
-  match word {
-    "feather" | "feathergrass" | "feather-grass" => :plant(:feather_grass)
-    "wormwood" => :plant(:wormwood)
-    "reed" | "reeds" | "reedbed" | "reedbeds" => :plant(:reeds)
-    "sedge" => :plant(:sedge)
-    "grass" | "grasses" => :grass
-    "hollow" | "hollows" => :hollow
-    "salt" => :salt
-    "flat" | "flats" | "bed" | "beds" | "patch" | "stretch" => :piece
-    "bands" => :bands
-    "banded" => :banded
-    "short" | "low" => :stature(:short)
-    "tall" | "high" => :stature(:tall)
-    "thin" | "sparse" => :density(:thin)
-    "thick" | "dense" => :density(:thick)
-    "damp" | "wet" | "green" => :moisture(:damp)
-    "dry" | "parched" => :moisture(:dry)
-    "narrow" | "small" => :extent(:narrow)
-    "wide" | "long" => :extent(:wide)
-    "m" | "metre" | "metres" | "meter" | "meters" => :unit
-    "," | "and" | "with" => :separator
-    "then" => :then
-    "of" => :word_of
-    "in" => :word_in
-    "a" => :word_a
-    "an" | "the" | "some" | "more" => :filler
-    else => none
-  }
-}
+import ./vocabulary { Extent, Word }
 
 // What has been said of one patch so far.
 data Phrase {
@@ -178,65 +65,6 @@ fn patch_of(words: [Word]) -> Patch {
   var phrase = Phrase {}
   for word in words { phrase.add(word) }
   phrase.patch()
-}
-
-// Reads "30m", or the "30" of "30 m". A number with no unit may be a count, as in "2 hollows", or
-// a piece of "1,200 m".
-fn read_number(word: Str, next_word: Str) -> Meaning {
-  number = word.trim_suffix("m").to_int() else fail Mistake.bad_length(word)
-  metres = Metres.of(number) else fail Mistake.bad_length(word)
-  if word.ends_with("m") { return :metres(metres) }
-  if meaning_of(next_word) != :unit { fail Mistake.bad_length(word) }
-  :number(metres)
-}
-
-// Checks that a unit has its number, and that metres don't give a height.
-fn check_metres(previous: Meaning?, word: Word) {
-  follows_number = previous is some(:number(_))
-  if word.meaning is :unit and not follows_number { fail Mistake.no_number(word.text) }
-
-  follows_metres = previous is some(:metres(_) | :unit)
-  if word.meaning is :stature(:tall) and follows_metres { fail Mistake.height_in_metres(word.text) }
-}
-
-// Splits the text at its spaces. Each comma is a spelling of its own, but a dot stays on its word.
-fn spellings_of(description: Str) -> List<Text> {
-  spaced = description.lower_ascii().replace(";", ",").replace(",", " , ")
-  spaced.words().map(spelling => "{spelling}")
-}
-
-// "A metre" becomes "1 metre" here, so that no later rule can tell them apart.
-fn read_word(spelling: Str, next_word: Str) -> Word {
-  is_one = spelling == "a" and next_word is "metre" | "meter"
-  text = if is_one { "1" } else { spelling.trim_suffix(".") }
-  meaning = if text.bytes.any(byte => byte.is_digit()) {
-    read_number(text, next_word)
-  } else {
-    meaning_of(text) else fail Mistake.unknown_word(spelling)
-  }
-
-  Word { text, meaning }
-}
-
-// Reads the dot that ends this spelling. It's a full stop, except in "m. of" or "30m. of".
-fn read_dot(spelling: Str, next_word: Str) -> Word {
-  is_unit_dot = spelling.ends_with("m.") and meaning_of(next_word) == :word_of
-  Word { text: ".", meaning: if is_unit_dot { :unit_dot } else { :separator } }
-}
-
-// Each comma and each dot is a word of its own.
-fn read_words(description: Str) -> List<Word> {
-  spellings = spellings_of(description)
-  var words = List<Word>()
-  for at, spelling in spellings {
-    next_word = spellings.get(at + 1)?.trim_suffix(".") else ""
-    word = read_word(spelling, next_word)
-    check_metres(words.last()?.meaning, word)
-    words.push(word)
-    if spelling.ends_with(".") { words.push(read_dot(spelling, next_word)) }
-  }
-
-  words
 }
 
 // A clause is the words between two separators.
@@ -330,7 +158,7 @@ fn read_leg(leg: [Word]) -> List<Patch> {
     }
   }
 
-  if not waiting.is_empty() { fail Mistake.unfinished(text_of(waiting)) }
+  if not waiting.is_empty() { fail Mistake.unfinished(vocabulary.text_of(waiting)) }
   patches
 }
 
@@ -339,7 +167,7 @@ pub fn parse(description: Str) -> List<Patch> {
     result.size > 0 and steppe.total_metres(result) <= max_metres
   }
 
-  words = read_words(description)
+  words = vocabulary.read_words(description)
   patches = words.split_where(word => word.meaning is :then).flat_map(leg => read_leg(leg))
   if patches.is_empty() { fail Mistake.empty }
   if steppe.total_metres(patches) > max_metres { fail Mistake.too_long }

@@ -5,6 +5,7 @@ import ./commentary
 import ./courses { Course }
 import ./description
 import ./land
+import ./mistakes
 import ./mixer
 import ./race { Runner }
 import ./recording { Loudness }
@@ -167,7 +168,7 @@ fn main() -> u8 {
   options = cli.read<Options>("firewind") catch e { return cli.report(e) }
   text = carry_out(options) catch e {
     return match e {
-      description.Mistake(mistake) => report_error(2, mistake.message())
+      mistakes.Mistake(mistake) => report_error(2, mistake.message())
       NoWin(loser) => report_error(3, "the {loser.runner.name} wins none of the races tried")
       io.Error(reason) => report_error(1, "{reason}")
     }
