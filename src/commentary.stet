@@ -21,10 +21,16 @@ fn list_patches(patches: [Patch]) -> Text {
   lines
 }
 
-// Whether the gust comes to a stalk before it loses this lead or runs onto salt.
+// Whether the gust comes to a stalk before it loses this lead or runs onto salt. Unlike `counts` in
+// search.stet, this stops at the salt on purpose. The story tells what's heard as the lead changes,
+// and a stalk beyond a salt flat hisses too late for that.
 fn meets_a_stalk(race: Race, lead: Lead) -> Bool {
-  ahead = race.course.spots[lead.first..=lead.last]
-  ahead.first_where(spot => spot.stalk is not none or spot.fire_pace is none)?.stalk is not none
+  for spot in race.course.spots[lead.first..=lead.last] {
+    if spot.stalk is not none { return true }
+    if spot.is_salt() { return false }
+  }
+
+  false
 }
 
 fn change_of_lead(race: Race, lead: Lead) -> Text {
@@ -35,10 +41,10 @@ fn change_of_lead(race: Race, lead: Lead) -> Text {
     } else {
       "The flames run the gust down, and it loses its voice."
     }
-    :wind => if spot.fire_pace is none {
+    :wind => if spot.is_salt() {
       "The gust slips ahead over the salt, with nothing to rustle."
     } else {
-      cause = if spot.catches_embers { "The gust outruns" } else { "Damp ground stalls" }
+      cause = if spot.is_damp() { "Damp ground stalls" } else { "The gust outruns" }
       if meets_a_stalk(race, lead) {
         "{cause} the flames, and the hiss bursts out in front."
       } else {
@@ -70,7 +76,7 @@ fn events(race: Race) -> List<Event> {
   }
 
   if fire_front(race) is some(spot) and race.fire[spot] is some(time) {
-    if race.course.spots.get(spot + 1) is some(next) and next.fire_pace is none {
+    if race.course.spots.get(spot + 1) is some(next) and next.is_salt() {
       told.push(Event { time, spot, words: "The fire gets no farther than the edge of the salt." })
     }
   }

@@ -40,6 +40,11 @@ pub data Spot {
   stalk: Stalk? = none,
 }
 
+pub fn Spot.is_salt(self) -> Bool { @fire_pace is none }
+
+// Damp ground is the only kind that burns, and yet can't be lit by an ember.
+pub fn Spot.is_damp(self) -> Bool { not @is_salt() and not @catches_embers }
+
 // The finish line is the spot at `finish`. From there on stands the chee grass.
 pub data Land { spots: List<Spot>, finish: Size }
   where finish < spots.size and spots[finish].stalk is not none

@@ -11,7 +11,9 @@ const most_listed = 3
 // A listener wouldn't notice a lead that's shorter than this many frames.
 const shortest_lead = 500 * land.frames_per_ms
 
-// Whether a listener would notice this lead, which lasts until the frame `until`.
+// Whether a listener would notice this lead, which lasts until the frame `until`. Unlike
+// `meets_a_stalk` in commentary.stet, this looks beyond a salt flat on purpose, since a hiss at any
+// time in the lead is noticed.
 fn counts(race: Race, lead: Lead, until: Int) -> Bool {
   // The stalk on the line is chee grass, which isn't enough.
   crossed = race.course.spots[lead.first..min(lead.last + 1, race.course.finish)]
