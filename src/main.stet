@@ -11,6 +11,7 @@ import ./race { Runner }
 import ./recording { Loudness }
 import ./score
 import ./search
+import ./wav
 
 // A longer head start than this outlasts any race that a WAV file can hold.
 type HeadStart = Duration where 0s <= it <= 7h, "must be from 0s to 7h"
@@ -66,7 +67,7 @@ fn stage(options: Options) -> Text {
   // that were asked for, and on nothing else. The loudness only sets the level of its mix.
   spec words = options.course?.words() else options.words.join(" ")
   spec frames = (options.head_start else options.course?.head_start else 1s).ms() * 48
-  claim before recording.Recording.write_wav(saved, _) {
+  claim before wav.write(saved, _) {
     asked = race.run(land.plant(description.parse(words), options.seed else 1), frames)
     played = mixer.play(asked, score.write(asked))
     saved == match options.loudness {
@@ -79,15 +80,13 @@ fn stage(options: Options) -> Text {
   claim if succeeds {
     asked = race.run(land.plant(description.parse(words), options.seed else 1), frames)
     told = commentary.tell(description.parse(words), asked)
-    any recording.Recording.write_wav(saved, _) returned _ {
+    any wav.write(saved, _) returned _ {
       result == if options.loudness is none { told } else { told + loudness_line(saved.loudness()) }
     }
   }
 
   // There's no story unless the sound was saved.
-  claim if succeeds {
-    recording.Recording.write_wav returned _ and io.save_with returned _
-  }
+  claim if succeeds { wav.write returned _ and io.save_with returned _ }
 
   patches = description.parse(options.land_words())
   head_start = options.head_start else options.usual_head_start()
@@ -98,7 +97,7 @@ fn stage(options: Options) -> Text {
     none => recording.master(mix)
   }
 
-  io.save_with(options.out?.path() else "race.wav", add => sound.write_wav(add))
+  io.save_with(options.out?.path() else "race.wav", add => wav.write(sound, add))
   story = commentary.tell(patches, staged)
   wanted = options.loudness else return story
   reached = sound.loudness()

@@ -1,6 +1,5 @@
-// Sets the level of a mix, and writes it as a 16-bit stereo WAV file.
+// Sets the level of a mix.
 import math { pi }
-import ./land { frames_per_second }
 
 // Unless a loudness is asked for, the loudest sample is at half of full scale. A crack is white
 // noise, so a player that resamples it needs the rest.
@@ -11,9 +10,6 @@ const ceiling = 16_384
 const highest_crest = 29_204
 
 const full_scale = 32_768.0  // This is 0 dB.
-
-const bytes_per_frame = 4
-const frames_per_piece = 16_384
 
 // In decibels.
 pub type Loudness = Int where -50 <= it <= -20, "must be a whole number from -50 to -20"
@@ -258,51 +254,4 @@ pub fn master_at(take mix: List<Frame>, loudness: Loudness) -> Recording {
 
   proof { scaled_mix_leaves_room(old mix, mix, height, crest) }
   Recording { frames: mix }
-}
-
-// The limit on a course's length keeps the sizes within a u32.
-fn wav_header(frame_count: Size) -> List<u8> {
-  data_size = frame_count * bytes_per_frame
-  var header = copy "RIFF".bytes
-  header.put_le32(u32(36 + data_size))
-  header.extend("WAVEfmt ")
-  header.put_le32(16)  // the size of the format's fields
-  header.put_le16(1)   // plain PCM
-  header.put_le16(2)   // channels
-  header.put_le32(frames_per_second)
-  header.put_le32(frames_per_second * bytes_per_frame)
-  header.put_le16(bytes_per_frame)
-  header.put_le16(16)  // bits per sample
-  header.extend("data")
-  header.put_le32(u32(data_size))
-  header
-}
-
-// Whether a player reads `sample` from the two bytes at `at`.
-spec fn holds_sample(bytes: [u8], at: Size, sample: Int) -> Bool {
-  at + 2 <= bytes.size
-    and Int(bytes[at]) + 256 * Int(bytes[at + 1])
-      == if sample < 0 { sample + 65_536 } else { sample }
-}
-
-fn encode(frames: [Frame]) -> List<u8> {
-  // Each frame is written in order, the left ear first, and no sample wraps around.
-  claim result.size == 4 * frames.size
-  claim every at, frame in frames {
-    holds_sample(result, 4 * at, frame.left) and holds_sample(result, 4 * at + 2, frame.right)
-  }
-
-  var bytes = List<u8>()
-  for frame in frames {
-    bytes.put_le16(u16.wrap(i16(frame.left)))
-    bytes.put_le16(u16.wrap(i16(frame.right)))
-  }
-
-  bytes
-}
-
-// Passes the file to `add` in pieces, so that a long race isn't held in memory twice.
-pub fn Recording.write_wav<E>(self, add: fn([u8]) fails E) {
-  add(wav_header(@frames.size))
-  for piece in @frames.chunks(frames_per_piece) { add(encode(piece)) }
 }

@@ -1,50 +1,8 @@
-import codec
-import ./steppe { Plant }
-
-fn wav_of(mix: [Frame]) -> List<u8> {
-  var file = List<u8>()
-  master(copy mix).write_wav(piece => file.extend(piece))
-  file
-}
-
-test "a small file, byte for byte" {
-  file = wav_of([Frame { left: 2, right: -1 }, Frame {}])
-  expect codec.hex(file)
-    == "524946462c00000057415645666d74201000000001000200"
-      + "80bb000000ee0200040010006461746108000000"
-      + "004000e000000000"
-}
-
-test "no frame is lost between pieces" {
-  file = wav_of(List.filled(frames_per_piece + 1, Frame { left: 1, right: 1 }))
-  expect file.size == 44 + (frames_per_piece + 1) * 4
-  expect file.le32(40) == u32(file.size - 44)
-}
-
-test "every frame of several pieces reads back in its place" {
-  count = each(frames_per_piece - 1, frames_per_piece, 3 * frames_per_piece + 1)
-  mix = List.filled_by(count, at => Frame {
-    left: i32(ceiling - at / 2),
-    right: i32(at % 999 - 500),
-  })
-
-  file = wav_of(mix)
-  expect file.size == 44 + 4 * count
-  for at, frame in mix {
-    expect file.le16(44 + 4 * at) == u16.wrap(frame.left)
-    expect file.le16(46 + 4 * at) == u16.wrap(frame.right)
-  }
-}
+import ./wav
 
 test "any sound is brought to the ceiling, and silence stays silent" (mix: List<Frame>) {
   loudest = master(mix).frames.map(frame => amplitude(frame)).max() else 0
   expect loudest == if mix.all(frame => frame == Frame {}) { 0 } else { ceiling }
-}
-
-test "the longest and slowest race fits in a WAV file" {
-  slowest = Plant.all.map(plant => plant.wind_speed).min() else panic("there are plants")
-  seconds = steppe.max_metres * 100 / slowest + 10
-  expect wav_header(seconds * frames_per_second).size == 44
 }
 
 test "loudness is the average over both ears, with the silences included" {
@@ -111,7 +69,7 @@ test "any sound keeps its length and silences, and fits in 16 bits" (
   mix: List<Frame>,
   loudness: Loudness,
 ) {
-  frames = master_at(mix, loudness).frames
-  expect encode(frames).size == 4 * mix.size
-  for at, frame in mix { expect frame != Frame {} or frames[at] == Frame {} }
+  sound = master_at(mix, loudness)
+  expect wav.bytes_of(sound).size == 44 + 4 * mix.size
+  for at, frame in mix { expect frame != Frame {} or sound.frames[at] == Frame {} }
 }
