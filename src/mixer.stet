@@ -3,9 +3,9 @@ import math { pi }
 import random
 import ./land { frames_per_second }
 import ./race { Lead, Race }
-import ./recording { Frame }
 import ./score { Part, Span }
 import ./voices
+import ./waveform { Frame }
 
 // A voice's level of 1 in the mix. An i32 has room for 2,048 of those at once.
 const unit = 1_048_576.0

@@ -1,5 +1,6 @@
 import ./courses { Course }
 import ./fixtures { ms, planted, sketched }
+import ./recording
 
 fn played(staged: Race) -> List<Frame> { play(staged, score.write(staged)) }
 

@@ -1,6 +1,7 @@
 // Writes a recording as a 16-bit stereo WAV file.
 import ./land { frames_per_second }
-import ./recording { Frame, Recording }
+import ./recording { Recording }
+import ./waveform { Frame }
 
 const bytes_per_frame = 4
 const frames_per_piece = 16_384
