@@ -1,9 +1,9 @@
 import ./wav
 import ./waveform { amplitude, in_one_ear }
 
-test "any sound is brought to the ceiling, and silence stays silent" (mix: List<Frame>) {
+test "any sound is brought to half of full scale, and silence stays silent" (mix: List<Frame>) {
   loudest = master(mix).frames.map(frame => amplitude(frame)).max() else 0
-  expect loudest == if mix.all(frame => frame == Frame {}) { 0 } else { ceiling }
+  expect loudest == if mix.all(frame => frame == Frame {}) { 0 } else { half_scale }
 }
 
 test "loudness is the average over both ears, with the silences included" {

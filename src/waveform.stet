@@ -1,32 +1,37 @@
-// Finds how high a sound goes, at its samples and between them.
+// Finds how high a sound goes. A player fills in a wave between the samples, and the top of that
+// wave, its crest, can be far above the loudest sample.
 import math { pi }
 
 pub data Frame { left: i32 = 0, right: i32 = 0 }
 
 pub fn amplitude(frame: Frame) -> Int { max(Int(frame.left).abs(), Int(frame.right).abs()) }
 
-pub fn peak_of(mix: [Frame]) -> Int {
+// This is 1 for silence, so that a caller can divide by it.
+pub fn loudest_sample(mix: [Frame]) -> Int {
   claim every frame in mix { amplitude(frame) <= result }
   claim result == 1 or any frame in mix { amplitude(frame) == result }
 
-  var peak = 1
-  for frame in mix { peak = max(peak, amplitude(frame)) }
-  peak
+  var loudest = 1
+  for frame in mix { loudest = max(loudest, amplitude(frame)) }
+  loudest
 }
 
-// Returns the top of the wave, at its samples or between them, by whichever filter gives more.
+// Returns the top of the wave, at its samples or between them, by whichever of two filters gives
+// more. The fine filter is nearer to the true wave, and finds a crest that's off the middle, but
+// nothing is proved about it. The coarse filter is the one that the claims are about. It can give
+// more than the fine one, so this function's claim wouldn't hold without it.
 pub fn crest_of(mix: [Frame]) -> Int {
   claim result >= 1 and every frame in mix { amplitude(frame) <= result }
-  claim every at in 5..mix.size - 6 { swings_within(mix, at, result) }
+  claim every at in read_before..mix.size - read_after { swings_within(mix, at, result) }
 
-  var crest = peak_of(mix)
+  var crest = loudest_sample(mix)
   for at in 0..mix.size {
     for weights in fine_filters { crest = max(crest, fine_swing(mix, at, weights)) }
   }
 
-  for at in 0..mix.size - 11 {
-    invariant every middle in 5..at + 5 {
-      if middle < mix.size - 6 { swings_within(mix, middle, crest) }
+  for at in 0..=mix.size - coarse_width {
+    invariant every middle in read_before..at + read_before {
+      if middle < mix.size - read_after { swings_within(mix, middle, crest) }
     }
 
     crest = max(crest, coarse_swing(near => mix[at + near].left))
@@ -61,8 +66,9 @@ fn fine_swing(mix: [Frame], at: Int, weights: [Int]) -> Int {
   max(left.abs(), right.abs()).ceil_div(10_000)
 }
 
-// How far the wave swings in the middle of twelve samples, by the filter that Recording's claim
-// uses. It's rounded up.
+const coarse_width = 12  // how many frames the coarse filter reads
+
+// How far the wave swings in the middle of those frames, by Lanczos's filter. It's rounded up.
 fn coarse_swing(sample: fn(Int) -> Int) -> Int {
   weighted = -52 * (sample(0) + sample(11))
     + 212 * (sample(1) + sample(10))
@@ -73,9 +79,16 @@ fn coarse_swing(sample: fn(Int) -> Int) -> Int {
   weighted.abs().ceil_div(10_000)
 }
 
+// The rest is only for the claims. It states Lanczos's filter again, apart from `coarse_swing` and
+// `coarse_width`, so that one slip can't change both the code and what it's checked against.
+
+// Halfway from a frame to the next, the filter reads this many frames before that one and after it.
+const read_before = 5
+const read_after = 6
+
 // The level that a player fills in halfway from the frame `at` to the next, by Lanczos's filter of
 // twelve samples. The weights are in ten-thousandths.
-pub spec fn halfway(at: Int, sample: fn(Int) -> Int) -> Int { weighted_sum(at, sample) / 10_000 }
+spec fn halfway(at: Int, sample: fn(Int) -> Int) -> Int { weighted_sum(at, sample) / 10_000 }
 
 spec fn weighted_sum(at: Int, sample: fn(Int) -> Int) -> Int {
   6294 * (sample(at) + sample(at + 1))
@@ -86,9 +99,17 @@ spec fn weighted_sum(at: Int, sample: fn(Int) -> Int) -> Int {
     - 52 * (sample(at - 5) + sample(at + 6))
 }
 
+// Whether the wave fits in 16 bits halfway between samples, wherever the filter has all twelve.
+pub spec fn fits_between_samples(frames: [Frame]) -> Bool {
+  every at in read_before..frames.size - read_after {
+    halfway(at, near => frames[near].left).abs() <= 32_767
+      and halfway(at, near => frames[near].right).abs() <= 32_767
+  }
+}
+
 // Whether the wave stays within `crest` halfway from the frame `at` to the next.
 spec fn swings_within(mix: [Frame], at: Int, crest: Int) -> Bool {
-  require 5 <= at < mix.size - 6
+  require read_before <= at < mix.size - read_after
 
   weighted_sum(at, near => mix[near].left).abs() <= 10_000 * crest
     and weighted_sum(at, near => mix[near].right).abs() <= 10_000 * crest
@@ -96,38 +117,47 @@ spec fn swings_within(mix: [Frame], at: Int, crest: Int) -> Bool {
 
 pub proof fn half_scale_leaves_room(frames: [Frame]) {
   require every frame in frames { amplitude(frame) <= 16_384 }
-  claim every at in 5..frames.size - 6 {
-    halfway(at, near => frames[near].left).abs() <= 32_767
-      and halfway(at, near => frames[near].right).abs() <= 32_767
+  claim fits_between_samples(frames)
+}
+
+// Whether `after` is as near as a whole number gets to `before` times `new_crest / old_crest`.
+pub spec fn is_scaled(after: Int, before: Int, new_crest: Int, old_crest: Int) -> Bool {
+  2 * (after * old_crest - before * new_crest).abs() <= old_crest
+}
+
+// Rounding moves each sample by half a step at most, so it can't lift the wave far above
+// `new_crest`.
+proof fn scaling_leaves_room(before: [Int], after: [Int], at: Int, new_crest: Int, old_crest: Int) {
+  require after.size == before.size,
+    read_before <= at < before.size - read_after,
+    1 <= new_crest <= 29_204,
+    old_crest >= 1
+  require every near in at - read_before..=at + read_after {
+    is_scaled(after[near], before[near], new_crest, old_crest)
   }
-}
 
-// Whether `after` is as near as a whole number gets to `before` times `height / crest`.
-pub spec fn is_scaled(after: Int, before: Int, height: Int, crest: Int) -> Bool {
-  2 * (after * crest - before * height).abs() <= crest
-}
-
-// Rounding moves each sample by half a step at most, so it can't lift the wave far above `height`.
-proof fn scaling_leaves_room(before: [Int], after: [Int], at: Int, height: Int, crest: Int) {
-  require after.size == before.size, 5 <= at < before.size - 6, 1 <= height <= 29_204, crest >= 1
-  require every near in at - 5..=at + 6 { is_scaled(after[near], before[near], height, crest) }
-  require weighted_sum(at, near => before[near]).abs() <= 10_000 * crest
+  require weighted_sum(at, near => before[near]).abs() <= 10_000 * old_crest
   claim halfway(at, near => after[near]).abs() <= 32_767
 
   spec was = weighted_sum(at, near => before[near])
   spec now = weighted_sum(at, near => after[near])
-  prove (now * crest - was * height).abs() <= 10_000 * crest
+  prove (now * old_crest - was * new_crest).abs() <= 10_000 * old_crest
 }
 
-pub proof fn scaled_mix_leaves_room(before: [Frame], after: [Frame], height: Int, crest: Int) {
-  require after.size == before.size, 1 <= height <= 29_204, crest >= 1
+pub proof fn scaled_mix_leaves_room(
+  before: [Frame],
+  after: [Frame],
+  new_crest: Int,
+  old_crest: Int,
+) {
+  require after.size == before.size, 1 <= new_crest <= 29_204, old_crest >= 1
   require every at, frame in before {
-    is_scaled(after[at].left, frame.left, height, crest)
-      and is_scaled(after[at].right, frame.right, height, crest)
+    is_scaled(after[at].left, frame.left, new_crest, old_crest)
+      and is_scaled(after[at].right, frame.right, new_crest, old_crest)
   }
 
-  require every at in 5..before.size - 6 { swings_within(before, at, crest) }
-  claim every at in 5..after.size - 6 {
+  require every at in read_before..before.size - read_after { swings_within(before, at, old_crest) }
+  claim every at in read_before..after.size - read_after {
     halfway(at, near => after[near].left).abs() <= 32_767
       and halfway(at, near => after[near].right).abs() <= 32_767
   } by {
@@ -135,15 +165,15 @@ pub proof fn scaled_mix_leaves_room(before: [Frame], after: [Frame], height: Int
       before.map(frame => Int(frame.left)),
       after.map(frame => Int(frame.left)),
       at,
-      height,
-      crest,
+      new_crest,
+      old_crest,
     )
     scaling_leaves_room(
       before.map(frame => Int(frame.right)),
       after.map(frame => Int(frame.right)),
       at,
-      height,
-      crest,
+      new_crest,
+      old_crest,
     )
   }
 }
