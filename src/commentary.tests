@@ -1,6 +1,6 @@
 import ./description
 import ./courses { Course }
-import ./fixtures { Plots, Sketch, ms, patches_of, planted, sketched }
+import ./fixtures { Plots, Sketch, ms, patches_of, planted, raced, sketched }
 import ./judging { Arrival, Judgement, judge }
 import ./land
 import ./race { Runner }
@@ -217,8 +217,7 @@ fn expect_a_true_story(race: Race) {
 }
 
 test "a course's story agrees with a judge" {
-  course = each(Course.all)
-  expect_a_true_story(race.run(planted(course.words(), each(1..6)), ms(course.head_start.ms())))
+  expect_a_true_story(raced(each(Course.all), each(1..6)))
 }
 
 test "any land's story agrees with a judge" (plots: Plots, seed: Int, head_start: u16) {

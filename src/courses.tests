@@ -1,14 +1,9 @@
 import ./commentary
-import ./fixtures { ms, planted }
-import ./race { Race }
+import ./fixtures { raced }
 
-fn staged(course: Course, seed: Int = 1) -> Race {
-  race.run(planted(course.words(), seed), ms(course.head_start.ms()))
-}
+fn story(course: Course) -> Text { commentary.tell([], raced(course)) }
 
-fn story(course: Course) -> Text { commentary.tell([], staged(course)) }
-
-test "the lead changes hands on every course" { expect staged(each(Course.all)).leads().size > 1 }
+test "the lead changes hands on every course" { expect raced(each(Course.all)).leads().size > 1 }
 
 test "the courses do what their summaries say" {
   expect story(:seesaw).count("An ember") >= 2 and story(:seesaw).count("Damp ground") >= 2
@@ -18,13 +13,13 @@ test "the courses do what their summaries say" {
 }
 
 test "either runner can win the duel" {
-  winners = List.filled_by(12, seed => staged(:duel, seed).winner)
+  winners = List.filled_by(12, seed => raced(:duel, seed).winner)
   expect winners.has(:wind) and winners.has(:fire)
 }
 
 // Someone who has kept a land and a seed should get the same race from a later version too.
 test "a land and a seed go on giving the race that they always have" {
-  expect commentary.tell([], staged(:marathon, 2027)).ends_with("""
+  expect commentary.tell([], raced(:marathon, 2027)).ends_with("""
     The race:
         0.0 s     0 m  The gust sets off.
         0.7 s     0 m  The fire is lit.

@@ -1,10 +1,17 @@
-// Lands for the other modules' tests.
+// Lands and races for the other modules' tests.
+import ./courses { Course }
 import ./description
 import ./land { Land, Pace, Spot, Stalk }
+import ./race { Race }
 import ./steppe { Ground, Patch }
 
 pub fn planted(words: Str, seed: Int = 1) -> Land { land.plant(description.parse(words), seed) }
 pub fn ms(count: Int) -> Int { count * land.frames_per_ms }
+
+// Races a ready-made course with its own head start.
+pub fn raced(course: Course, seed: Int = 1) -> Race {
+  race.run(planted(course.words(), seed), ms(course.head_start.ms()))
+}
 
 pub type ShortLeap = Int where 1 <= it <= 100
 

@@ -1,5 +1,5 @@
 import ./courses { Course }
-import ./fixtures { ms, planted, sketched }
+import ./fixtures { ms, planted, raced, sketched }
 import ./recording
 
 fn played(staged: Race) -> List<Frame> { play(staged, score.write(staged)) }
@@ -130,22 +130,19 @@ fn true_peak(samples: [F64]) -> F64 {
 
 test "a course doesn't clip between its samples either" {
   course = each(Course.lake, Course.stones)
-  staged = race.run(planted(course.words()), ms(course.head_start.ms()))
-  frames = recording.master(played(staged)).frames
+  frames = recording.master(played(raced(course))).frames
   expect true_peak(frames.map(frame => F64(frame.left))) <= 32_767.0
   expect true_peak(frames.map(frame => F64(frame.right))) <= 32_767.0
 }
 
 test "the seesaw and the duel are as loud as the owner measured them" {
   (course, measured) = each((Course.seesaw, "-30.2"), (Course.duel, "-32.9"))
-  staged = race.run(planted(course.words()), ms(course.head_start.ms()))
-  expect recording.master(played(staged)).loudness().to_fixed(1) == measured
+  expect recording.master(played(raced(course))).loudness().to_fixed(1) == measured
 }
 
 test "a course doesn't clip between its samples when it's asked to be too loud" {
   course = each(Course.lake, Course.stones)
-  staged = race.run(planted(course.words()), ms(course.head_start.ms()))
-  frames = recording.master_at(played(staged), -20).frames
+  frames = recording.master_at(played(raced(course)), -20).frames
   left = true_peak(frames.map(frame => F64(frame.left)))
   right = true_peak(frames.map(frame => F64(frame.right)))
   expect 28_000.0 < max(left, right) < 29_220.0
