@@ -115,12 +115,6 @@ test "an ember gets the credit for the lead that it steals" {
     .contains("An ember leaps 2 m and steals the lead")
 }
 
-test "any race ends with its winner's name" (sketch: List<Sketch>, head_start: u16) {
-  staged = race.run(sketched(sketch), head_start)
-  expect tell([], staged).lines().last() is some(line)
-    and line.starts_with("The {staged.winner.name} wins")
-}
-
 test "a win by the fire is measured back to where the gust was" {
   // The fire covers the 6 m in 0.625 s, while the gust covers 3 m.
   halfway = sketched(List.filled(300, Sketch { wind_pace: 200, fire_pace: 100 }))
@@ -207,8 +201,8 @@ fn expect_a_true_story(race: Race) {
 
   result = lines[lines.size - 1]
   words = result.words().list()
-  expect words[1] == judged.finish.runner.name
-    and reads_as(words[4], judged.finish.time, 48_000, 0.1)
+  expect race.winner == judged.finish.runner and result.starts_with("The {race.winner.name} wins")
+  expect reads_as(words[4], judged.finish.time, 48_000, 0.1)
   expect match judged.loser_front.map(front => race.course.finish - front) {
     none => result.ends_with("before the fire ever takes hold.")
     some(0..=4) => result.ends_with("by a stalk.")

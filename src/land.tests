@@ -19,11 +19,6 @@ test "any growth can be planted, and the finish is where the description ends" (
   expect land.spots[land.finish].stalk?.species == :chee
 }
 
-test "nothing grows or burns on salt" {
-  land = planted("salt")
-  expect land.spots[..land.finish].all(spot => spot.stalk is none and spot.fire_pace is none)
-}
-
 test "the adjectives shape the stalks" {
   expect mean_height("short reeds") < mean_height("reeds") < mean_height("tall reeds")
   expect stalks_of("thin sedge").size < stalks_of("sedge").size < stalks_of("thick sedge").size

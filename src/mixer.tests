@@ -135,15 +135,17 @@ test "a course doesn't clip between its samples either" {
   expect true_peak(frames.map(frame => F64(frame.right))) <= 32_767.0
 }
 
-test "the seesaw and the duel are as loud as the owner measured them" {
-  (course, measured) = each((Course.seesaw, "-30.2"), (Course.duel, "-32.9"))
-  expect recording.master(played(raced(course))).loudness().to_fixed(1) == measured
-}
-
 test "a course doesn't clip between its samples when it's asked to be too loud" {
   course = each(Course.lake, Course.stones)
   frames = recording.master_at(played(raced(course)), -20).frames
   left = true_peak(frames.map(frame => F64(frame.left)))
   right = true_peak(frames.map(frame => F64(frame.right)))
   expect 28_000.0 < max(left, right) < 29_220.0
+}
+
+// The owner measured these two, so the figures check `loudness` against another meter. They also
+// catch a change in how loud a course is without --loudness.
+test "a course keeps its usual loudness, and it's measured as another meter measures it" {
+  (course, measured) = each((Course.seesaw, "-30.2"), (Course.duel, "-32.9"))
+  expect recording.master(played(raced(course))).loudness().to_fixed(1) == measured
 }

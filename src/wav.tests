@@ -16,14 +16,9 @@ test "a small file, byte for byte" {
       + "004000e000000000"
 }
 
-test "no frame is lost between pieces" {
-  file = bytes_of(master(List.filled(frames_per_piece + 1, Frame { left: 1, right: 1 })))
-  expect file.size == 44 + (frames_per_piece + 1) * 4
-  expect file.le32(40) == u32(file.size - 44)
-}
-
 test "every frame of several pieces reads back in its place" {
-  count = each(frames_per_piece - 1, frames_per_piece, 3 * frames_per_piece + 1)
+  count =
+    each(frames_per_piece - 1, frames_per_piece, frames_per_piece + 1, 3 * frames_per_piece + 1)
 
   // The loudest sample is already at half of full scale, so mastering changes nothing.
   mix = List.filled_by(count, at => Frame {
@@ -33,6 +28,7 @@ test "every frame of several pieces reads back in its place" {
 
   file = bytes_of(master(mix))
   expect file.size == 44 + 4 * count
+  expect file.le32(40) == u32(4 * count)  // This is the header's data size.
   for at, frame in mix {
     expect file.le16(44 + 4 * at) == u16.wrap(frame.left)
     expect file.le16(46 + 4 * at) == u16.wrap(frame.right)
