@@ -3,26 +3,19 @@ import ./fixtures { Plots, patches_of }
 fn labels(patches: [Patch]) -> Text { patches.map(patch => patch.label()).join(", ") }
 fn understood(description: Str) -> Text { labels(parse(description)) }
 
-// Returns the message that a description is refused with, or else how it was read.
-fn refusal(description: Str) -> Text {
-  "read as {understood(description)}" catch mistake { mistake.message() }
+type Reading = accepted(List<Patch>) | refused(Mistake)
+
+fn reading(description: Str) -> Reading {
+  patches = parse(description) catch mistake { return :refused(mistake) }
+  :accepted(patches)
 }
 
-fn is_refused_as_stray(description: Str, word: Str) -> Bool {
-  message = refusal(description)
-  message.starts_with("\"{word}\"") and message.contains("as in \"tall dry reeds in bands\"")
-}
+const comma_advice = "put a comma between two patches"
 
-// Checks that the message has `hint`, and ends with a wording that works.
-fn expect_refused(description: Str, hint: Str) {
-  message = refusal(description)
-  expect not message.starts_with("read as") and message.contains(hint)
-  expect message.cut_text("as in ").1 is some(example)
-    and refusal(example.trim_chars("\"")).starts_with("read as")
-}
-
-fn asks_for_a_comma(description: Str) -> Bool {
-  refusal(description).lower_ascii().contains("put a comma between two patches")
+// Checks that the description is refused with a message that has `hint`, in either case.
+fn expect_message(description: Str, hint: Str) {
+  expect reading(description) is :refused(mistake)
+    and mistake.message().lower_ascii().contains(hint)
 }
 
 test "the spec's own words are a description" {
@@ -70,11 +63,29 @@ test "mistakes are refused" {
   expect parse(each("tall salt", "salt reeds", "salt in bands")) fails :growth_on_salt
 }
 
+test "a message about how to word a patch ends with a wording that works" {
+  mistake = each(
+    Mistake.no_number("m"),
+    Mistake.height_in_metres("tall"),
+    Mistake.stray("tall"),
+    Mistake.unnamed_piece("flats"),
+    Mistake.band_width,
+    Mistake.unfinished("some more"),
+  )
+  (_, some(example)) = mistake.message().cut_text("as in ") else panic("there's an example")
+  expect parse(example.trim_chars("\"")) succeeds
+}
+
+test "the message for a stray word begins with it, and shows where such words go" (word: Text) {
+  message = Mistake.stray(word).message()
+  expect message.starts_with("\"{word}\"") and message.contains("as in \"tall dry reeds in bands\"")
+}
+
 test "words that could go with either of two patches are refused" {
-  expect is_refused_as_stray("reeds with bands, wormwood", "bands")
-  expect is_refused_as_stray("feather grass, 30 m long, a hollow, reeds", "30")
-  expect is_refused_as_stray("reeds, tall and dry, then a hollow", "tall")
-  expect is_refused_as_stray("a hollow 10 m. wide, reeds", "wide")
+  expect parse("reeds with bands, wormwood") fails :stray("bands")
+  expect parse("feather grass, 30 m long, a hollow, reeds") fails :stray("30")
+  expect parse("reeds, tall and dry, then a hollow") fails :stray("tall")
+  expect parse("a hollow 10 m. wide, reeds") fails :stray("wide")
 }
 
 test "words go to the next patch at the start, or after \"then\"" {
@@ -94,7 +105,7 @@ test "a \"then\" counts only until the next patch" {
 
 test "words that set nothing need their ground too" {
   words = each("some more, then reeds", "reeds, some more, and then salt", "reeds and some more.")
-  expect_refused(words, "\"some more\" names no ground")
+  expect_message(words, "\"some more\" names no ground")
   expect understood("tall, dry reeds, and then thin, dry wormwood, some more, salt, and then")
     == "24 m of tall dry reeds, 24 m of thin dry wormwood, 6 m of salt flat"
 }
@@ -106,8 +117,8 @@ test "the dot in \"m. of\" is refused where it could split a patch" {
 }
 
 test "a patch names its ground only once" {
-  expect asks_for_a_comma(each("dry feather grass a hollow", "dry feather grass\na hollow"))
-  expect asks_for_a_comma(each("tall reeds dry reeds", "grass wormwood"))
+  expect_message(each("dry feather grass a hollow", "dry feather grass\na hollow"), comma_advice)
+  expect_message(each("tall reeds dry reeds", "grass wormwood"), comma_advice)
   expect parse("a hollow of reed grass in a hollow") fails :second_ground("hollow")
   expect parse("reeds in a hollow of reeds") fails :second_ground("reeds")
 }
@@ -157,12 +168,12 @@ test "a word that's set apart joins the next patch only if it can't mean the one
     + labels(patches[at..])
   points_ahead = at == 0 or before.lower_ascii().contains("then")
   if points_ahead and after == " then " {
-    expect_refused(description, "\"{word}\" names no ground")
+    expect_message(description, "\"{word}\" names no ground")
   } else if points_ahead {
     meant = parse("{word} {if after.contains("thin") { "thin" } else { "" }} reeds")
     expect parse(description) == patches[..at] + meant + patches[at..]
   } else {
-    expect is_refused_as_stray(description, word)
+    expect reading(description) == :refused(:stray(word))
   }
 }
 
@@ -177,7 +188,12 @@ test "two patches with no comma between them are refused, however they're worded
       // "Grass" straight after a plant is part of its name.
       is_one_name = ["feather", "sedge", "hollow of wormwood"].has("{first}{ending}")
         and "{opening}{second}" == "grass"
-      expect asks_for_a_comma("{first}{ending} {opening}{second}") == not is_one_name
+      description = "{first}{ending} {opening}{second}"
+      if is_one_name {
+        expect parse(description) succeeds
+      } else {
+        expect_message(description, comma_advice)
+      }
     }
   }
 }
@@ -186,7 +202,7 @@ fn expect_shared_if(is_shared: Bool, description: Str, plant: Str) {
   if is_shared {
     expect parse(description) == parse("6 m of damp {plant}")
   } else {
-    expect asks_for_a_comma(description)
+    expect_message(description, comma_advice)
   }
 }
 
@@ -237,7 +253,7 @@ test "each word for a piece of land is a patch of the race, or else is refused" 
   right = "{each(", ", "; ", " and ", " then ")}{labels(patches[at..])}"
   for noun in ["flat", "flats", "bed", "beds", "patch", "stretch"] {
     for opening in ["", "a damp ", "some more ", "9 m of "] {
-      expect_refused("{left}{opening}{noun}{right}", "\"{noun}\"")
+      expect_message("{left}{opening}{noun}{right}", "\"{noun}\"")
 
       meant = patches[..at] + parse("{opening}sedge") + patches[at..]
       expect parse("{left}{opening}sedge {noun}{right}") == meant
@@ -279,7 +295,7 @@ test "a patch in bands takes a length that's said of its ground, and none that's
     for words in of_the_bands {
       // It's no help to give the patch a length as well, or to say "in bands" again.
       for patch in [words, "30 m of {words}", "wide in {words}", "{words} in bands"] {
-        expect_refused("{neighbor}{patch}, 9 m of salt", "the width of bands can't be set")
+        expect_message("{neighbor}{patch}, 9 m of salt", "the width of bands can't be set")
       }
     }
   }
@@ -292,7 +308,7 @@ test "a patch takes metres that say how long it is, and none that say how tall" 
     for neighbor in ["", "salt, then "] {
       for rest in ["", "30 m of ", "wide ", "short "] {
         words = around.replace("_", "{metres} {tall}")
-        expect_refused("{neighbor}{rest}{words}", "\"{tall}\" follows metres")
+        expect_message("{neighbor}{rest}{words}", "\"{tall}\" follows metres")
       }
 
       for link in ["of", "long", "wide", "dry"] {
@@ -319,10 +335,6 @@ fn wordings(words: [Text], limit: Int) -> List<Text> {
   found
 }
 
-fn reading(description: Str) -> List<Patch>? {
-  parse(description) catch _ { return none }
-}
-
 test "no word is carried past a \"then\", or dropped there or at the end" {
   first = each("", "sedge, ", "sedge, then ")
   then = each("then", ", and then,")
@@ -331,8 +343,11 @@ test "no word is carried past a \"then\", or dropped there or at the end" {
     followed = reading("{first}{words} {then} a hollow")
     clauses = "{first}{words}".replace("and", ",").replace("then", ",")
     last = clauses.split(',').list().last_where(clause => not clause.is_blank()) else continue
-    if not last.contains("reeds") and not last.contains("sedge") { expect alone is none }
-    expect followed == alone.map(patches => patches + parse("a hollow"))
+    if not last.contains("reeds") and not last.contains("sedge") { expect alone is :refused(_) }
+    expect match alone {
+      :accepted(patches) => followed == :accepted(patches + parse("a hollow"))
+      :refused(_) => followed is :refused(_)
+    }
   }
 }
 
@@ -342,10 +357,10 @@ test "each word for metres gives its patch a length, or else is refused" {
   around = each("_ of reeds", "reeds _", "reeds _.", "salt, then _, reeds")
   for opening in wordings(["a", "a,", "a.", "an", "some", "wide", "7m", "7 m"], 2) {
     if is_singular and opening.ends_with("a ") { continue }  // "A metre" is a length.
-    expect_refused(around.replace("_", "{opening}{unit}"), "\"{unit}\" has no number")
+    expect_message(around.replace("_", "{opening}{unit}"), "\"{unit}\" has no number")
   }
 
-  expect_refused(around.replace("_", "7. {unit}"), "\"{unit}\" has no number")
+  expect_message(around.replace("_", "7. {unit}"), "\"{unit}\" has no number")
   expect understood(around.replace("_", "7 {unit}")).ends_with("7 m of reeds")
   if is_singular {
     expect understood(around.replace("_", "A\n{unit}")).ends_with("1 m of reeds")
@@ -356,7 +371,7 @@ test "\"a metre\" is read or refused just as \"1 metre\" is, among any words" {
   unit = each("metre", "meter", "metre.")
   after = each(wordings(["of", "reeds", "hollow", "bands", "tall", ",", "then"], 2))
   for before in wordings(["reeds", "in", "a", "bands", "2 m", ",", "then"], 2) {
-    expect refusal("{before}a {unit} {after}") == refusal("{before}1 {unit} {after}")
+    expect reading("{before}a {unit} {after}") == reading("{before}1 {unit} {after}")
   }
 }
 
