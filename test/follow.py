@@ -8,12 +8,10 @@ ahead whenever the later one is. So if the two are lined up and subtracted, only
 import array
 import collections
 import math
-import os
 import re
-import subprocess
-import wave
 
-RATE = 48_000
+from program import RATE, ears_of, firewind, read_samples
+
 ROUNDING = 0.05  # The story gives times to a tenth of a second.
 SILENT = 3  # Rounding to 16 bits can leave this much of two equal sounds.
 AUDIBLE = 100  # This is 44 dB below the loudest sample.
@@ -26,17 +24,9 @@ Lead = collections.namedtuple("Lead", "runner start end place words")
 Patch = collections.namedtuple("Patch", "ground length start end")
 
 
-def firewind(*arguments):
-    command = [os.environ["PROGRAM"], *arguments]
-    return subprocess.run(command, check=True, capture_output=True, text=True).stdout
-
-
 def save(*arguments):
     """Returns the story, and the samples for each ear."""
-    story = firewind(*arguments)
-    with wave.open("race.wav") as file:
-        samples = array.array("h", file.readframes(file.getnframes()))
-    return story, (samples[0::2], samples[1::2])
+    return firewind(*arguments).stdout, ears_of(read_samples())
 
 
 def read_patches(story):
@@ -145,7 +135,8 @@ def follow(land, head_start_ms):
 
 
 followed = []
-for land, number, unit in re.findall(r'"(.*)" --head-start ([\d.]+)(m?s)', firewind("--list")):
+catalog = firewind("--list").stdout
+for land, number, unit in re.findall(r'"(.*)" --head-start ([\d.]+)(m?s)', catalog):
     followed += follow(land, round(float(number) * (1 if unit == "ms" else 1000)))
 
 for cue in ["loses its voice", "steals the lead", "Damp ground", "outruns", "slips ahead"]:

@@ -1,27 +1,10 @@
 #!/usr/bin/env python3
 """A listener with closed eyes: calls each race from its WAV file alone, and only then reads the
 printed result. Runs the built program, $PROGRAM, in an empty folder."""
-import array
-import os
 import random
 import re
-import subprocess
-import wave
 
-RATE = 48_000
-
-
-def firewind(*arguments):
-    command = [os.environ["PROGRAM"], *arguments]
-    return subprocess.run(command, check=True, capture_output=True, text=True).stdout
-
-
-def read_ears():
-    with wave.open("race.wav") as file:
-        assert (file.getnchannels(), file.getsampwidth(), file.getframerate()) == (2, 2, RATE)
-        samples = array.array("h", file.readframes(file.getnframes()))
-        assert len(samples) == 2 * file.getnframes()
-    return samples[0::2], samples[1::2]
+from program import RATE, ears_of, firewind, read_samples
 
 
 def call_winner(right):
@@ -40,8 +23,8 @@ def call_winner(right):
 
 def check_race(*arguments):
     print(*arguments, flush=True)
-    result = firewind(*arguments).splitlines()[-1]
-    left, right = read_ears()
+    result = firewind(*arguments).stdout.splitlines()[-1]
+    left, right = ears_of(read_samples())
     assert max(max(left), max(right), -min(left), -min(right)) < 32_767, "the sound clips"
     assert not any(left[-RATE:]), "the race should end in the right ear"
     winner = call_winner(right)
@@ -57,7 +40,7 @@ def random_patch(rng):
     return f"{rng.randint(1, 9)} m of {ground}"
 
 
-courses = re.findall(r"^(\w+):", firewind("--list"), re.MULTILINE)
+courses = re.findall(r"^(\w+):", firewind("--list").stdout, re.MULTILINE)
 assert {check_race("--course", course) for course in courses} == {"wind", "fire"}
 
 # Nothing but salt, a fire that's never lit, a finish on salt, and the loudest and closest races.

@@ -1,22 +1,17 @@
 #!/usr/bin/env python3
 """Saves races with and without --loudness, and compares the files. Runs the built program,
 $PROGRAM, in an empty folder."""
-import array
 import math
-import os
-import subprocess
 
-HEADER = 44
+from program import ears_of, firewind, read_header, read_samples
+
 REACH = 200  # The program's own filter reads only 16 samples on each side.
 
 
 def save(*arguments):
     """Returns the finished run, the file's header and its samples."""
     print(*arguments, flush=True)
-    command = [os.environ["PROGRAM"], *arguments]
-    run = subprocess.run(command, check=True, capture_output=True, text=True)
-    with open("race.wav", "rb") as file:
-        return run, file.read(HEADER), array.array("h", file.read())
+    return firewind(*arguments), read_header(), read_samples()
 
 
 def decibels(samples):
@@ -34,7 +29,7 @@ def wave_at(ear, time):
 def crest(samples):
     """Returns the top of the wave, which is looked for at eight places around each loud sample."""
     top = peak = max(map(abs, samples))
-    for ear in samples[0::2], samples[1::2]:
+    for ear in ears_of(samples):
         for at in (at for at, x in enumerate(ear) if abs(x) > 0.6 * peak):
             top = max(top, *(abs(wave_at(ear, at + (step + 0.5) / 8)) for step in range(-4, 4)))
     return top
