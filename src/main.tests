@@ -101,27 +101,24 @@ test "a patch can run over a line break, and a hollow can have a plant" with sce
   with_tool(() => {
     arguments = "'dry feather\ngrass, reeds in a narrow hollow,' "
       + "'dry reed grass, a hollow of tall wormwood' --head-start 300ms"
-    expect run_command(arguments) == CommandResult {
-      exit_code: 0,
-      stdout: """
-        The land, from left to right:
-              0 m  24 m of dry feather grass
-             24 m  3 m of damp reeds
-             27 m  24 m of dry reeds
-             51 m  6 m of tall damp wormwood
+    expect_prints(arguments, """
+      The land, from left to right:
+            0 m  24 m of dry feather grass
+           24 m  3 m of damp reeds
+           27 m  24 m of dry reeds
+           51 m  6 m of tall damp wormwood
 
-        The race:
-            0.0 s     0 m  The gust sets off.
-            0.3 s     0 m  The fire is lit.
-            2.0 s    11 m  An ember leaps 3 m and steals the lead.
-            5.1 s    25 m  Damp ground stalls the flames, and the hiss bursts out in front.
-           10.5 s    47 m  The flames run the gust down, and it loses its voice.
-           11.6 s    51 m  Damp ground stalls the flames, and the hiss bursts out in front.
+      The race:
+          0.0 s     0 m  The gust sets off.
+          0.3 s     0 m  The fire is lit.
+          2.0 s    11 m  An ember leaps 3 m and steals the lead.
+          5.1 s    25 m  Damp ground stalls the flames, and the hiss bursts out in front.
+         10.5 s    47 m  The flames run the gust down, and it loses its voice.
+         11.6 s    51 m  Damp ground stalls the flames, and the hiss bursts out in front.
 
-        The wind wins at 12.7 s, by 4.0 m.
+      The wind wins at 12.7 s, by 4.0 m.
 
-        """,
-    }
+      """)
   })
 }
 
@@ -156,18 +153,17 @@ test "the head start is a second unless it's given, and counts in whole millisec
   })
 }
 
+// Checks that the command succeeds with no warning, and prints just this.
 fn expect_prints(command: Str, stdout: Str) {
-  with_tool(() => {
-    expect run_command(command) == CommandResult { exit_code: 0, stdout }
-  })
+  expect run_command(command) == CommandResult { exit_code: 0, stdout }
 }
 
 test "\"a metre of\" is one metre, and metres with no number are refused" with scenarios {
   with_tool(() => {
     expect_refused("'some metres of reeds'", "\"metres\"")
-    expect run_command("'dry feather grass, a metre of salt, dry wormwood'") == CommandResult {
-      exit_code: 0,
-      stdout: """
+    expect_prints(
+      "'dry feather grass, a metre of salt, dry wormwood'",
+      """
         The land, from left to right:
               0 m  24 m of dry feather grass
              24 m  1 m of salt flat
@@ -181,156 +177,168 @@ test "\"a metre of\" is one metre, and metres with no number are refused" with s
         The fire wins at 8.5 s, by 5.6 m.
 
         """,
-    }
+    )
   })
 }
 
 test "lengths that can only be a patch's own are all raced" with scenarios {
-  expect_prints(
-    "'Narrow, dry reeds in bands, salt flats 2 m, tall wormwood, and then a damp patch of sedge "
-      + "3 m long, 30 m of tall dry reed beds in bands'",
-    """
-      The land, from left to right:
-            0 m  12 m of dry reeds in bands
-           12 m  2 m of salt flat
-           14 m  24 m of tall wormwood
-           38 m  3 m of damp sedge
-           41 m  30 m of tall dry reeds in bands
+  with_tool(() => {
+    expect_prints(
+      "'Narrow, dry reeds in bands, salt flats 2 m, tall wormwood, and then a damp patch of sedge "
+        + "3 m long, 30 m of tall dry reed beds in bands'",
+      """
+        The land, from left to right:
+              0 m  12 m of dry reeds in bands
+             12 m  2 m of salt flat
+             14 m  24 m of tall wormwood
+             38 m  3 m of damp sedge
+             41 m  30 m of tall dry reeds in bands
 
-      The race:
-          0.0 s     0 m  The gust sets off.
-          1.0 s     0 m  The fire is lit.
-          3.5 s    16 m  An ember leaps 5 m and steals the lead.
+        The race:
+            0.0 s     0 m  The gust sets off.
+            1.0 s     0 m  The fire is lit.
+            3.5 s    16 m  An ember leaps 5 m and steals the lead.
 
-      The fire wins at 12.7 s, by 13.2 m.
+        The fire wins at 12.7 s, by 13.2 m.
 
-      """,
-  )
+        """,
+    )
+  })
 }
 
 test "a search lists the best three races, and tells the first" with scenarios {
-  expect_prints(
-    "'dry feather grass, a hollow, 40 m of tall dry reeds' --find",
-    """
-      Races tried: 4040 (wind 3578, fire 462)
-        --seed 5 --head-start 420ms: 3 turns. The fire wins at 15.8 s, by 0.7 m.
-        --seed 16 --head-start 560ms: 3 turns. The fire wins at 15.8 s, by 0.9 m.
-        --seed 2 --head-start 1120ms: 3 turns. The fire wins at 15.6 s, by 1.4 m.
+  with_tool(() => {
+    expect_prints(
+      "'dry feather grass, a hollow, 40 m of tall dry reeds' --find",
+      """
+        Races tried: 4040 (wind 3578, fire 462)
+          --seed 5 --head-start 420ms: 3 turns. The fire wins at 15.8 s, by 0.7 m.
+          --seed 16 --head-start 560ms: 3 turns. The fire wins at 15.8 s, by 0.9 m.
+          --seed 2 --head-start 1120ms: 3 turns. The fire wins at 15.6 s, by 1.4 m.
 
-      The land, from left to right:
-            0 m  24 m of dry feather grass
-           24 m  6 m of damp sedge
-           30 m  40 m of tall dry reeds
+        The land, from left to right:
+              0 m  24 m of dry feather grass
+             24 m  6 m of damp sedge
+             30 m  40 m of tall dry reeds
 
-      The race:
-          0.0 s     0 m  The gust sets off.
-          0.4 s     0 m  The fire is lit.
-          3.2 s    16 m  The flames run the gust down, and it loses its voice.
-          4.9 s    24 m  Damp ground stalls the flames, and the hiss bursts out in front.
-         15.1 s    66 m  The flames run the gust down, and it loses its voice.
+        The race:
+            0.0 s     0 m  The gust sets off.
+            0.4 s     0 m  The fire is lit.
+            3.2 s    16 m  The flames run the gust down, and it loses its voice.
+            4.9 s    24 m  Damp ground stalls the flames, and the hiss bursts out in front.
+           15.1 s    66 m  The flames run the gust down, and it loses its voice.
 
-      The fire wins at 15.8 s, by 0.7 m.
+        The fire wins at 15.8 s, by 0.7 m.
 
-      """,
-  )
+        """,
+    )
+  })
 }
 
 test "a search of a course doesn't try the course's head start twice" with scenarios {
-  expect_prints(
-    "--course duel --find",
-    """
-      Races tried: 4040 (wind 3854, fire 186)
-        --seed 17 --head-start 600ms: 3 turns. The fire wins at 18.9 s, by 0.6 m.
-        --seed 19 --head-start 180ms: 3 turns. The fire wins at 18.9 s, by 0.6 m.
-        --seed 7 --head-start 450ms: 3 turns. The fire wins at 18.9 s, by 0.6 m.
+  with_tool(() => {
+    expect_prints(
+      "--course duel --find",
+      """
+        Races tried: 4040 (wind 3854, fire 186)
+          --seed 17 --head-start 600ms: 3 turns. The fire wins at 18.9 s, by 0.6 m.
+          --seed 19 --head-start 180ms: 3 turns. The fire wins at 18.9 s, by 0.6 m.
+          --seed 7 --head-start 450ms: 3 turns. The fire wins at 18.9 s, by 0.6 m.
 
-      The land, from left to right:
-            0 m  40 m of dry feather grass
-           40 m  6 m of damp sedge
-           46 m  20 m of dry wormwood
-           66 m  24 m of dry reeds in bands
+        The land, from left to right:
+              0 m  40 m of dry feather grass
+             40 m  6 m of damp sedge
+             46 m  20 m of dry wormwood
+             66 m  24 m of dry reeds in bands
 
-      The race:
-          0.0 s     0 m  The gust sets off.
-          0.6 s     0 m  The fire is lit.
-          2.2 s    13 m  An ember leaps 6 m and steals the lead.
-          8.4 s    42 m  Damp ground stalls the flames, and the hiss bursts out in front.
-         18.3 s    87 m  The flames run the gust down, and it loses its voice.
+        The race:
+            0.0 s     0 m  The gust sets off.
+            0.6 s     0 m  The fire is lit.
+            2.2 s    13 m  An ember leaps 6 m and steals the lead.
+            8.4 s    42 m  Damp ground stalls the flames, and the hiss bursts out in front.
+           18.3 s    87 m  The flames run the gust down, and it loses its voice.
 
-      The fire wins at 18.9 s, by 0.6 m.
+        The fire wins at 18.9 s, by 0.6 m.
 
-      """,
-  )
+        """,
+    )
+  })
 }
 
 test "a search with a seed tries only that seed" with scenarios {
-  expect_prints(
-    "'wide wormwood' --find --seed 33",
-    """
-      Races tried: 202 (wind 166, fire 36)
-        --seed 33 --head-start 1104ms: 3 turns. The fire wins at 8.6 s, by 2.9 m.
+  with_tool(() => {
+    expect_prints(
+      "'wide wormwood' --find --seed 33",
+      """
+        Races tried: 202 (wind 166, fire 36)
+          --seed 33 --head-start 1104ms: 3 turns. The fire wins at 8.6 s, by 2.9 m.
 
-      The land, from left to right:
-            0 m  48 m of wormwood
+        The land, from left to right:
+              0 m  48 m of wormwood
 
-      The race:
-          0.0 s     0 m  The gust sets off.
-          1.1 s     0 m  The fire is lit.
-          3.9 s    21 m  An ember leaps 5 m and steals the lead.
-          4.4 s    23 m  The gust outruns the flames, and the hiss bursts out in front.
-          6.1 s    35 m  An ember leaps 6 m and steals the lead.
+        The race:
+            0.0 s     0 m  The gust sets off.
+            1.1 s     0 m  The fire is lit.
+            3.9 s    21 m  An ember leaps 5 m and steals the lead.
+            4.4 s    23 m  The gust outruns the flames, and the hiss bursts out in front.
+            6.1 s    35 m  An ember leaps 6 m and steals the lead.
 
-      The fire wins at 8.6 s, by 2.9 m.
+        The fire wins at 8.6 s, by 2.9 m.
 
-      """,
-  )
+        """,
+    )
+  })
 }
 
 test "a search with a seed and a head start tries one race" with scenarios {
-  expect_prints(
-    "'tall dry reeds, 8 m of salt flat, wormwood' --find --seed 6 --head-start 1s",
-    """
-      Races tried: 1 (wind 0, fire 1)
-        --seed 6 --head-start 1000ms: 1 turn. The fire wins at 9.3 s, by 12.3 m.
+  with_tool(() => {
+    expect_prints(
+      "'tall dry reeds, 8 m of salt flat, wormwood' --find --seed 6 --head-start 1s",
+      """
+        Races tried: 1 (wind 0, fire 1)
+          --seed 6 --head-start 1000ms: 1 turn. The fire wins at 9.3 s, by 12.3 m.
 
-      The land, from left to right:
-            0 m  24 m of tall dry reeds
-           24 m  8 m of salt flat
-           32 m  24 m of wormwood
+        The land, from left to right:
+              0 m  24 m of tall dry reeds
+             24 m  8 m of salt flat
+             32 m  24 m of wormwood
 
-      The race:
-          0.0 s     0 m  The gust sets off.
-          1.0 s     0 m  The fire is lit.
-          5.0 s    20 m  The flames run the gust down, and it loses its voice.
-          6.0 s    24 m  The gust slips ahead over the salt, with nothing to rustle.
-          6.6 s    39 m  An ember leaps 15 m and steals the lead.
+        The race:
+            0.0 s     0 m  The gust sets off.
+            1.0 s     0 m  The fire is lit.
+            5.0 s    20 m  The flames run the gust down, and it loses its voice.
+            6.0 s    24 m  The gust slips ahead over the salt, with nothing to rustle.
+            6.6 s    39 m  An ember leaps 15 m and steals the lead.
 
-      The fire wins at 9.3 s, by 12.3 m.
+        The fire wins at 9.3 s, by 12.3 m.
 
-      """,
-  )
+        """,
+    )
+  })
 }
 
 test "races that tie go to the lower seed and the shorter head start" with scenarios {
-  expect_prints(
-    "'1 m of salt flat, reeds' --find",
-    """
-      Races tried: 4020 (wind 4020, fire 0)
-        --seed 1 --head-start 0ms: 0 turns. The wind wins at 6.1 s, before the fire ever takes hold.
-        --seed 2 --head-start 0ms: 0 turns. The wind wins at 6.1 s, before the fire ever takes hold.
-        --seed 3 --head-start 0ms: 0 turns. The wind wins at 6.1 s, before the fire ever takes hold.
+  with_tool(() => {
+    expect_prints(
+      "'1 m of salt flat, reeds' --find",
+      """
+        Races tried: 4020 (wind 4020, fire 0)
+          --seed 1 --head-start 0ms: 0 turns. The wind wins at 6.1 s, before the fire ever takes hold.
+          --seed 2 --head-start 0ms: 0 turns. The wind wins at 6.1 s, before the fire ever takes hold.
+          --seed 3 --head-start 0ms: 0 turns. The wind wins at 6.1 s, before the fire ever takes hold.
 
-      The land, from left to right:
-            0 m  1 m of salt flat
-            1 m  24 m of reeds
+        The land, from left to right:
+              0 m  1 m of salt flat
+              1 m  24 m of reeds
 
-      The race:
-          0.0 s     0 m  The gust sets off.
+        The race:
+            0.0 s     0 m  The gust sets off.
 
-      The wind wins at 6.1 s, before the fire ever takes hold.
+        The wind wins at 6.1 s, before the fire ever takes hold.
 
-      """,
-  )
+        """,
+    )
+  })
 }
 
 test "a search whose race can't be saved prints no shortlist" with scenarios {
@@ -349,31 +357,31 @@ test "a mistake is still a mistake in a search, and the help explains the search
   })
 }
 
+// What a search of the duel prints, if the wind has to win.
+const duel_for_the_wind = """
+  Races tried: 4040 (wind 3854, fire 186)
+    --seed 3 --head-start 630ms: 2 turns. The wind wins at 19.0 s, by a stalk.
+    --seed 16 --head-start 450ms: 2 turns. The wind wins at 19.0 s, by a stalk.
+    --seed 5 --head-start 450ms: 2 turns. The wind wins at 19.0 s, by 0.1 m.
+
+  The land, from left to right:
+        0 m  40 m of dry feather grass
+       40 m  6 m of damp sedge
+       46 m  20 m of dry wormwood
+       66 m  24 m of dry reeds in bands
+
+  The race:
+      0.0 s     0 m  The gust sets off.
+      0.6 s     0 m  The fire is lit.
+      4.8 s    24 m  The flames run the gust down, and it loses its voice.
+      8.2 s    41 m  Damp ground stalls the flames, and the hiss bursts out in front.
+
+  The wind wins at 19.0 s, by a stalk.
+
+  """
+
 test "a search for the wind's best race still counts the fire's wins" with scenarios {
-  expect_prints(
-    "--course duel --find --winner wind",
-    """
-      Races tried: 4040 (wind 3854, fire 186)
-        --seed 3 --head-start 630ms: 2 turns. The wind wins at 19.0 s, by a stalk.
-        --seed 16 --head-start 450ms: 2 turns. The wind wins at 19.0 s, by a stalk.
-        --seed 5 --head-start 450ms: 2 turns. The wind wins at 19.0 s, by 0.1 m.
-
-      The land, from left to right:
-            0 m  40 m of dry feather grass
-           40 m  6 m of damp sedge
-           46 m  20 m of dry wormwood
-           66 m  24 m of dry reeds in bands
-
-      The race:
-          0.0 s     0 m  The gust sets off.
-          0.6 s     0 m  The fire is lit.
-          4.8 s    24 m  The flames run the gust down, and it loses its voice.
-          8.2 s    41 m  Damp ground stalls the flames, and the hiss bursts out in front.
-
-      The wind wins at 19.0 s, by a stalk.
-
-      """,
-  )
+  with_tool(() => expect_prints("--course duel --find --winner wind", duel_for_the_wind))
 }
 
 test "a runner who wins no race gets none saved" with scenarios {
@@ -411,8 +419,8 @@ test "a listed line's options give its result, and the first line's give the sam
   })
 }
 
-// Measures the saved file from its bytes alone, and words that as the program's last line should.
-fn measured_line() -> Text {
+// Measures the saved file from its bytes alone, and rounds that as the program's last line should.
+fn saved_decibels() -> Text {
   file = read_file_bytes("race.wav") else panic("the race was saved")
   var squares = 0.0
   for at in 44..file.size by 2 {
@@ -420,129 +428,98 @@ fn measured_line() -> Text {
     squares += (F64(sample) / 32_768.0).powi(2)
   }
 
-  "Loudness: {(10.0 * (squares / F64((file.size - 44) / 2)).log10()).to_fixed(1)} dB"
-}
-
-fn expect_prints_and_measures(command: Str, stdout: Str) {
-  with_tool(() => {
-    expect run_command(command) == CommandResult { exit_code: 0, stdout }
-    expect stdout.ends_with("\n{measured_line()}\n")
-  })
+  (10.0 * (squares / F64((file.size - 44) / 2)).log10()).to_fixed(1)
 }
 
 test "a course is saved at the loudness that's asked for" with scenarios {
-  expect_prints_and_measures(
-    "--course seesaw --loudness -36",
-    """
-      The land, from left to right:
-            0 m  30 m of dry feather grass
-           30 m  3 m of damp sedge
-           33 m  36 m of dry wormwood
-           69 m  3 m of damp sedge
-           72 m  36 m of dry reeds
-          108 m  3 m of damp sedge
-          111 m  8 m of feather grass
+  with_tool(() => {
+    expect_prints(
+      "--course seesaw --loudness -36",
+      """
+        The land, from left to right:
+              0 m  30 m of dry feather grass
+             30 m  3 m of damp sedge
+             33 m  36 m of dry wormwood
+             69 m  3 m of damp sedge
+             72 m  36 m of dry reeds
+            108 m  3 m of damp sedge
+            111 m  8 m of feather grass
 
-      The race:
-          0.0 s     0 m  The gust sets off.
-          0.5 s     0 m  The fire is lit.
-          2.2 s    11 m  An ember leaps 3 m and steals the lead.
-          6.2 s    31 m  Damp ground stalls the flames, and the hiss bursts out in front.
-         11.8 s    60 m  An ember leaps 7 m and steals the lead.
-         13.6 s    69 m  Damp ground stalls the flames, and the hiss bursts out in front.
-         20.1 s   101 m  An ember leaps 9 m and steals the lead.
-         25.3 s   119 m  The gust outruns the flames, and the hiss bursts out in front.
+        The race:
+            0.0 s     0 m  The gust sets off.
+            0.5 s     0 m  The fire is lit.
+            2.2 s    11 m  An ember leaps 3 m and steals the lead.
+            6.2 s    31 m  Damp ground stalls the flames, and the hiss bursts out in front.
+           11.8 s    60 m  An ember leaps 7 m and steals the lead.
+           13.6 s    69 m  Damp ground stalls the flames, and the hiss bursts out in front.
+           20.1 s   101 m  An ember leaps 9 m and steals the lead.
+           25.3 s   119 m  The gust outruns the flames, and the hiss bursts out in front.
 
-      The wind wins at 25.3 s, by a stalk.
-      Loudness: -36.0 dB
+        The wind wins at 25.3 s, by a stalk.
+        Loudness: -36.0 dB
 
-      """,
-  )
+        """,
+    )
+    expect saved_decibels() == "-36.0"
+  })
 }
 
-test "so is land of one's own" with scenarios {
-  expect_prints_and_measures(
-    "'damp reeds' --loudness -30",
-    """
-      The land, from left to right:
-            0 m  24 m of damp reeds
+const damp_reeds_story = """
+  The land, from left to right:
+        0 m  24 m of damp reeds
 
-      The race:
-          0.0 s     0 m  The gust sets off.
-          1.0 s     0 m  The fire is lit.
+  The race:
+      0.0 s     0 m  The gust sets off.
+      1.0 s     0 m  The fire is lit.
 
-      The wind wins at 6.0 s, by 17.5 m.
-      Loudness: -30.0 dB
+  The wind wins at 6.0 s, by 17.5 m.
 
-      """,
-  )
+  """
+
+test "described land is saved at the loudness that's asked for" with scenarios {
+  with_tool(() => {
+    expect_prints("'damp reeds' --loudness -30", "{damp_reeds_story}Loudness: -30.0 dB\n")
+    expect saved_decibels() == "-30.0"
+  })
 }
 
 test "the quietest loudness is reached, with a silence in the race" with scenarios {
-  expect_prints_and_measures(
-    "'tall dry reeds, 20 m of salt flat' --head-start 0.2s --seed 4 --loudness -50",
-    """
-      The land, from left to right:
-            0 m  24 m of tall dry reeds
-           24 m  20 m of salt flat
+  with_tool(() => {
+    expect_prints(
+      "'tall dry reeds, 20 m of salt flat' --head-start 0.2s --seed 4 --loudness -50",
+      """
+        The land, from left to right:
+              0 m  24 m of tall dry reeds
+             24 m  20 m of salt flat
 
-      The race:
-          0.0 s     0 m  The gust sets off.
-          0.2 s     0 m  The fire is lit.
-          1.0 s     4 m  The flames run the gust down, and it loses its voice.
-          2.9 s    24 m  The fire gets no farther than the edge of the salt.
-          6.0 s    24 m  The gust slips ahead over the salt, with nothing to rustle.
+        The race:
+            0.0 s     0 m  The gust sets off.
+            0.2 s     0 m  The fire is lit.
+            1.0 s     4 m  The flames run the gust down, and it loses its voice.
+            2.9 s    24 m  The fire gets no farther than the edge of the salt.
+            6.0 s    24 m  The gust slips ahead over the salt, with nothing to rustle.
 
-      The wind wins at 8.7 s, by 20.0 m.
-      Loudness: -50.0 dB
+        The wind wins at 8.7 s, by 20.0 m.
+        Loudness: -50.0 dB
 
-      """,
-  )
+        """,
+    )
+    expect saved_decibels() == "-50.0"
+  })
 }
 
 test "a search saves its best race at that loudness, and lists the same races" with scenarios {
-  expect_prints_and_measures(
-    "--course duel --find --winner wind --loudness -40",
-    """
-      Races tried: 4040 (wind 3854, fire 186)
-        --seed 3 --head-start 630ms: 2 turns. The wind wins at 19.0 s, by a stalk.
-        --seed 16 --head-start 450ms: 2 turns. The wind wins at 19.0 s, by a stalk.
-        --seed 5 --head-start 450ms: 2 turns. The wind wins at 19.0 s, by 0.1 m.
-
-      The land, from left to right:
-            0 m  40 m of dry feather grass
-           40 m  6 m of damp sedge
-           46 m  20 m of dry wormwood
-           66 m  24 m of dry reeds in bands
-
-      The race:
-          0.0 s     0 m  The gust sets off.
-          0.6 s     0 m  The fire is lit.
-          4.8 s    24 m  The flames run the gust down, and it loses its voice.
-          8.2 s    41 m  Damp ground stalls the flames, and the hiss bursts out in front.
-
-      The wind wins at 19.0 s, by a stalk.
-      Loudness: -40.0 dB
-
-      """,
-  )
+  with_tool(() => {
+    expect_prints(
+      "--course duel --find --winner wind --loudness -40",
+      "{duel_for_the_wind}Loudness: -40.0 dB\n",
+    )
+    expect saved_decibels() == "-40.0"
+  })
 }
 
 test "without --loudness, no loudness is printed" with scenarios {
-  expect_prints(
-    "'damp reeds'",
-    """
-      The land, from left to right:
-            0 m  24 m of damp reeds
-
-      The race:
-          0.0 s     0 m  The gust sets off.
-          1.0 s     0 m  The fire is lit.
-
-      The wind wins at 6.0 s, by 17.5 m.
-
-      """,
-  )
+  with_tool(() => expect_prints("'damp reeds'", damp_reeds_story))
 }
 
 test "a loudness has to be a whole number from -50 to -20" with scenarios {
@@ -572,10 +549,10 @@ test "a race that would clip is saved quieter, with its true loudness and a warn
   with_tool(() => {
     story = run_command("'6 m of dry reeds in bands' --head-start 0s").stdout
     outcome = run_command("'6 m of dry reeds in bands' --head-start 0s --loudness -20")
-    expect measured_line() != "Loudness: -20.0 dB"
+    expect saved_decibels() != "-20.0"
     expect outcome == CommandResult {
       exit_code: 0,
-      stdout: "{story}{measured_line()}\n",
+      stdout: "{story}Loudness: {saved_decibels()} dB\n",
       stderr: "firewind: this race could clip at -20 dB, so it was saved quieter\n",
     }
   })
