@@ -69,6 +69,62 @@ test "each seed replaces the file with a race of its own" {
   })
 }
 
+test "a course can be raced with another head start and seed" {
+  with_tool(() => {
+    expect_prints(
+      "--course lake --head-start 200ms --seed 9 -o lake.wav",
+      """
+        The land, from left to right:
+              0 m  24 m of dry feather grass
+             24 m  16 m of dry reeds
+             40 m  14 m of salt flat
+             54 m  12 m of wormwood
+
+        The race:
+            0.0 s     0 m  The gust sets off.
+            0.2 s     0 m  The fire is lit.
+            1.5 s     8 m  The flames run the gust down, and it loses its voice.
+            5.6 s    40 m  The fire gets no farther than the edge of the salt.
+            8.8 s    40 m  The gust slips ahead over the salt, with nothing to rustle.
+
+        The wind wins at 13.0 s, by 26.0 m.
+
+        """,
+    )
+  })
+}
+
+test "the list gives each course's summary, land and head start" {
+  with_tool(() => {
+    expect_prints(
+      "--list",
+      """
+        seesaw: embers steal the lead, and hollows hand it back
+          "30 m of dry feather grass, a narrow hollow, 36 m of dry wormwood, a narrow hollow, 36 m of dry reeds, a narrow hollow, 8 m of feather grass" --head-start 500ms
+
+        gallop: the fire drums through bands of reeds
+          "dry reeds in bands, 12 m of dry wormwood in bands, tall dry reeds in bands, 12 m of short dry reeds in bands, 12 m of thick tall dry reeds in bands" --head-start 1s
+
+        embers: oily wormwood and tall reeds throw fire ahead
+          "12 m of feather grass, 30 m of thick dry wormwood, a hollow, 48 m of thick tall dry reeds" --head-start 1.5s
+
+        lake: the fire leads as far as a salt lake, and then it all goes quiet
+          "dry feather grass, 16 m of dry reeds, 14 m of salt flat, 12 m of wormwood" --head-start 700ms
+
+        stones: the fire has to jump from one island of grass to the next
+          "20 m of reeds, a salt flat, 12 m of wormwood, a narrow salt flat, 12 m of tall feather grass, a hollow, 12 m of reeds, a salt flat, 12 m of reeds" --head-start 1.5s
+
+        duel: so even that the seed decides it
+          "40 m of dry feather grass, a hollow, 20 m of dry wormwood, dry reeds in bands" --head-start 600ms
+
+        marathon: all of the steppe, in forty seconds
+          "36 m of dry feather grass, a hollow, 40 m of dry wormwood, dry reeds in bands, a damp hollow of reeds, 20 m of tall dry reeds, a salt flat, 30 m of tall dry feather grass, a hollow, dry wormwood" --head-start 700ms
+
+        """,
+    )
+  })
+}
+
 test "the courses can be listed, but not raced along with other land" {
   with_tool(() => {
     expect run_command("--list").stdout.contains("gallop: ")

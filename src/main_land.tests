@@ -55,6 +55,28 @@ test "lengths that can only be a patch's own are all raced" {
   })
 }
 
+test "wordings that may not be what was meant are raced, and the land shows how they were read" {
+  with_tool(() => {
+    expect_prints(
+      "'3 m, tall reeds; parched feathergrass flats, then 30 m more, a hollow. Sparse reeds 3 m low'",
+      """
+        The land, from left to right:
+              0 m  3 m of tall reeds
+              3 m  24 m of dry feather grass
+             27 m  30 m of damp sedge
+             57 m  3 m of short thin reeds
+
+        The race:
+            0.0 s     0 m  The gust sets off.
+            1.0 s     0 m  The fire is lit.
+
+        The wind wins at 12.3 s, by 24.0 m.
+
+        """,
+    )
+  })
+}
+
 test "\"a metre of\" is one metre, and metres with no number are refused" {
   with_tool(() => {
     expect_refused("'some metres of reeds'", "\"metres\"")
@@ -116,6 +138,13 @@ test "neither a new argument nor a new line stands for a comma" {
   })
 }
 
+test "a dot that might end a patch is refused, and so is a missing comma after bands" {
+  with_tool(() => {
+    expect_refused("'a hollow of 10 m. of reeds'", "the dot in \"m. of\" might end a patch")
+    expect_refused("'reeds in bands 9 m of hollow'", "Put a comma between two patches")
+  })
+}
+
 test "the width of bands isn't taken for the patch's length" {
   with_tool(() => {
     bands = each("2 m bands", "bands 2 m wide", "narrow bands")
@@ -128,4 +157,8 @@ test "a height isn't taken for the patch's length" {
     expect_refused("'feather grass, reeds 3 m tall'", "\"tall\"")
     expect_refused("'3 m high reeds'", "a height can't be given in metres")
   })
+}
+
+test "land that's too long for a WAV file is refused" {
+  with_tool(() => expect_refused("'80000 m of reeds, 1 m of salt'", "more than 80000 m"))
 }

@@ -111,6 +111,29 @@ test "a race that would clip is saved quieter, with its true loudness and a warn
   })
 }
 
+test "sparse land can fall short of a loudness that every course reaches" {
+  with_tool(() => {
+    outcome = run_command("'thin dry sedge' --seed 3 --head-start 0s --loudness -30")
+    expect saved_decibels() == "-33.7"
+    expect outcome == CommandResult {
+      exit_code: 0,
+      stdout: """
+        The land, from left to right:
+              0 m  24 m of thin dry sedge
+
+        The race:
+            0.0 s     0 m  The gust sets off.
+            0.0 s     0 m  The fire is lit, and takes the lead.
+
+        The fire wins at 4.5 s, by 1.6 m.
+        Loudness: -33.7 dB
+
+        """,
+      stderr: "firewind: this race could clip at -30 dB, so it was saved quieter\n",
+    }
+  })
+}
+
 test "a search saves its best race at that loudness, and lists the same races" {
   with_tool(() => {
     expect_prints(
