@@ -12,10 +12,11 @@ fn reading(description: Str) -> Reading {
 
 const comma_advice = "put a comma between two patches"
 
-// Checks that the description is refused with a message that has `hint`, in either case.
+// Checks that the description is refused with a message that has `hint`. The advice about a comma
+// begins a sentence in some messages, and not in others.
 fn expect_message(description: Str, hint: Str) {
   expect reading(description) is :refused(mistake)
-    and mistake.message().lower_ascii().contains(hint)
+    and mistake.message().replace("Put", "put").contains(hint)
 }
 
 test "the spec's own words are a description" {
