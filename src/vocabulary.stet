@@ -93,10 +93,9 @@ fn check_metres(previous: Meaning?, word: Word) {
   if word.meaning is :stature(:tall) and follows_metres { fail Mistake.height_in_metres(word.text) }
 }
 
-// Splits the text at its spaces. Each comma is a spelling of its own, but a dot stays on its word.
-fn spellings_of(description: Str) -> List<Text> {
-  spaced = description.lower_ascii().replace(";", ",").replace(",", " , ")
-  spaced.words().map(spelling => "{spelling}")
+// Puts spaces around each comma, so that it's a spelling of its own. A dot stays on its word.
+fn spaced_out(description: Str) -> Text {
+  description.lower_ascii().replace(";", ",").replace(",", " , ")
 }
 
 // "A metre" becomes "1 metre" here, so that no later rule can tell them apart.
@@ -120,7 +119,8 @@ fn read_dot(spelling: Str, next_word: Str) -> Word {
 
 // Each comma and each dot is a word of its own.
 pub fn read_words(description: Str) -> List<Word> {
-  spellings = spellings_of(description)
+  spaced = spaced_out(description)
+  spellings = spaced.words().list()
   var words = List<Word>()
   for at, spelling in spellings {
     next_word = spellings.get(at + 1)?.trim_suffix(".") else ""
