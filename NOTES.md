@@ -51,14 +51,14 @@
   of 10 m. of reeds".
 - "Grass" alone is feather grass, so "a hollow of grass" is one patch and "grass grass" is refused.
 - "Hollow of" and "in a" have to be those words, side by side. "Reeds in the hollow" and "reeds in
-  an 8 m hollow" are refused. So is "reeds in a metre wide hollow", since the "a" of "a metre" is the
-  number 1, and a message quotes it so.
+  an 8 m hollow" are refused. So is "reeds in a metre wide hollow", since the "a" of "a metre" is
+  the number 1, and a message quotes it so.
 
 ### The options
 - The head start counts in whole milliseconds. It's at most 7 hours, which outlasts any race.
-- A mistake in the command exits with 2. `--winner` without `--find` is one, and so is a `--loudness`
-  of "-36.0" or "-36dB". If the runner that `--winner` names wins none of the races tried, the exit
-  code is 3. None of those touches a file.
+- A mistake in the command exits with 2. `--winner` without `--find` is one, and so is a
+  `--loudness` of "-36.0" or "-36dB". If the runner that `--winner` names wins none of the races
+  tried, the exit code is 3. None of those touches a file.
 - A failure to save exits with 1. No run that fails prints a result or a shortlist.
 - `--list` only lists the courses, even beside `--find` or `--loudness`.
 - `--find` compares a lead's length and a winning margin before they're rounded for printing. A win
